@@ -112,6 +112,23 @@ pub fn Fraction.div(self, other: Fraction) -> Fraction? {
   Fraction.from_integers(@numerator.mul(other.denominator), @denominator.mul(other.numerator))
 }
 
+// Returns the least denominator that all of the fractions can be written over.
+pub fn common_denominator(fractions: [Fraction]) -> Integer {
+  var common = integers.one
+  for fraction in fractions {
+    common = common.mul(divide_exactly(fraction.denominator, gcd(common, fraction.denominator)))
+  }
+
+  common
+}
+
+// Returns the numerator that the fraction has over a multiple of its denominator.
+internal fn Fraction.numerator_over(self, multiple: Integer) -> Integer {
+  claim @is_ratio(result.value(), multiple.value())
+
+  @numerator.mul(divide_exactly(multiple, @denominator))
+}
+
 pub spec fn Fraction.top(self) -> Int { @numerator.value() }
 pub spec fn Fraction.bottom(self) -> Int { @denominator.value() }
 

@@ -1,0 +1,239 @@
+// Polynomials in several variables, whose coefficients are fractions and whose exponents may be
+// negative. A stencil is such a polynomial in the steps along each axis, so composing two stencils
+// multiplies them.
+
+import big { Integer }
+import ./fraction { Fraction }
+import ./integers { divide_exactly, gcd }
+import ./problem { Problem, check_dimensions }
+
+// The numerator for each list of exponents.
+pub type Numerators = Map<List<Int>, Integer>
+
+// All the coefficients share one denominator, which spares arithmetic a gcd for each product. It's
+// the least one, and no numerator is zero, so `==` compares values.
+pub type Polynomial {
+  pub readonly variables: Size,
+  pub readonly numerators: Numerators,
+  pub readonly denominator: Integer,
+} where denominator.sign() > 0
+
+pub data Monomial { exponents: List<Int>, coefficient: Fraction }
+
+// Monomials that have the same exponents are added up.
+pub fn Polynomial.of(variables: Size, monomials: [Monomial]) -> Polynomial {
+  require monomials.all(monomial => monomial.exponents.size == variables)
+
+  denominator = fraction.common_denominator(monomials.map(monomial => monomial.coefficient))
+  var numerators = Numerators()
+  for monomial in monomials {
+    add_to(edit numerators, monomial.exponents, monomial.coefficient.numerator_over(denominator))
+  }
+
+  in_lowest_terms(variables, numerators, denominator)
+}
+
+// Returns the monomials that aren't zero, sorted by their exponents.
+pub fn Polynomial.monomials(self) -> List<Monomial> {
+  @numerators.keys().sorted().map(exponents => Monomial {
+    exponents,
+    coefficient: Fraction.from_integers(@numerators[exponents], @denominator),
+  })
+}
+
+pub fn Polynomial.is_zero(self) -> Bool { @numerators.is_empty() }
+
+pub fn Polynomial.add(self, other: Polynomial) -> Polynomial fails Problem {
+  claim fails == (@variables != other.variables)
+  claim if succeeds {
+    every samples: Samples {
+      result.gives(
+        samples,
+        weighted_sum(@numerators, samples) * other.bottom()
+          + weighted_sum(other.numerators, samples) * @bottom(),
+        @bottom() * other.bottom(),
+      )
+    }
+  }
+
+  check_dimensions(@variables, other.variables)
+  var sum = Numerators()
+  add_multiple(edit sum, @numerators, other.denominator)
+  add_multiple(edit sum, other.numerators, @denominator)
+  in_lowest_terms(@variables, sum, @denominator.mul(other.denominator))
+}
+
+pub fn Polynomial.scale(self, factor: Fraction) -> Polynomial {
+  claim every samples: Samples {
+    result.gives(
+      samples,
+      weighted_sum(@numerators, samples) * factor.top(),
+      @bottom() * factor.bottom(),
+    )
+  }
+
+  var scaled = Numerators()
+  add_multiple(edit scaled, @numerators, factor.numerator)
+  in_lowest_terms(@variables, scaled, @denominator.mul(factor.denominator))
+}
+
+pub fn Polynomial.mul(self, other: Polynomial) -> Polynomial fails Problem {
+  claim if succeeds {
+    every samples: Samples {
+      result.gives(
+        samples,
+        sum_in_turn(@numerators, other.numerators, samples),
+        @bottom() * other.bottom(),
+      )
+    }
+  }
+
+  check_dimensions(@variables, other.variables)
+  var product = Numerators()
+  for exponents, numerator in @numerators {
+    invariant every samples: Samples {
+      weighted_sum(product, samples)
+        == sum_in_turn(@numerators, other.numerators, samples) - _rest.entry_list()
+          .sum(entry => entry.value.value() * sum_around(entry.key, other.numerators, samples))
+    }
+
+    add_moved_multiple(edit product, other.numerators, exponents, numerator)
+  }
+
+  in_lowest_terms(@variables, product, @denominator.mul(other.denominator))
+}
+
+pub fn add_to(edit sum: Numerators, exponents: [Int], amount: Integer) {
+  claim every samples: Samples {
+    weighted_sum(sum, samples)
+      == weighted_sum(old sum, samples) + amount.value() * sample(samples, exponents)
+  }
+
+  edit numerator = sum.get_or_insert(exponents, integers.zero)
+  numerator = numerator.add(amount)
+}
+
+fn add_multiple(edit sum: Numerators, added: Numerators, factor: Integer) {
+  claim every samples: Samples {
+    weighted_sum(sum, samples)
+      == weighted_sum(old sum, samples) + factor.value() * weighted_sum(added, samples)
+  }
+
+  for exponents, numerator in added {
+    invariant every samples: Samples {
+      weighted_sum(sum, samples)
+        == weighted_sum(old sum, samples) + factor.value() * (
+          weighted_sum(added, samples)
+            - _rest.entry_list().sum(entry => entry.value.value() * sample(samples, entry.key))
+        )
+    }
+
+    add_to(edit sum, exponents, numerator.mul(factor))
+  }
+}
+
+fn add_moved_multiple(edit sum: Numerators, added: Numerators, distance: [Int], factor: Integer)
+    fails Problem {
+  claim if succeeds {
+    every samples: Samples {
+      weighted_sum(sum, samples)
+        == weighted_sum(old sum, samples) + factor.value() * sum_around(distance, added, samples)
+    }
+  }
+
+  for exponents, numerator in added {
+    invariant every samples: Samples {
+      weighted_sum(sum, samples)
+        == weighted_sum(old sum, samples) + factor.value() * (
+          sum_around(distance, added, samples) - _rest.entry_list()
+            .sum(entry => entry.value.value() * sample(samples, vector_sum(entry.key, distance)))
+        )
+    }
+
+    add_to(edit sum, moved(exponents, distance), numerator.mul(factor))
+  }
+}
+
+pub fn moved(point: [Int], distance: [Int]) -> List<Int> fails Problem {
+  require point.size == distance.size
+  claim if succeeds { result == vector_sum(point, distance) }
+
+  List.filled_by(
+    point.size,
+    axis => point[axis].checked_add(distance[axis]) else fail Problem.out_of_range,
+  )
+}
+
+fn in_lowest_terms(variables: Size, numerators: Numerators, denominator: Integer) -> Polynomial {
+  claim every samples: Samples {
+    result.gives(samples, weighted_sum(numerators, samples), denominator.value())
+  }
+
+  var common = copy denominator
+  for _, numerator in numerators { common = gcd(common, numerator) }
+
+  Polynomial {
+    variables,
+    numerators: divided(numerators, common),
+    denominator: divide_exactly(denominator, common),
+  }
+}
+
+// Leaves out the numerators that are zero.
+fn divided(numerators: Numerators, factor: Integer) -> Numerators {
+  claim every samples: Samples {
+    weighted_sum(result, samples) * factor.value() == weighted_sum(numerators, samples)
+  }
+
+  var quotients = Numerators()
+  for exponents, numerator in numerators {
+    invariant every samples: Samples {
+      weighted_sum(quotients, samples) * factor.value()
+        == weighted_sum(numerators, samples)
+          - _rest.entry_list().sum(entry => entry.value.value() * sample(samples, entry.key))
+    }
+
+    if not numerator.is_zero() {
+      add_to(edit quotients, exponents, divide_exactly(numerator, factor))
+    }
+  }
+
+  quotients
+}
+
+// The claims read a polynomial as a stencil: each list of exponents is a point, and its coefficient
+// weights the sample there. Whole samples are enough, since any others are a multiple of them.
+pub type Samples = List<Sample>
+pub spec data Sample { point: List<Int>, value: Int }
+
+pub spec fn sample(samples: Samples, point: [Int]) -> Int {
+  opaque
+  samples.sum(known => if known.point == point { known.value } else { 0 })
+}
+
+pub spec fn vector_sum(a: [Int], b: [Int]) -> [Int] {
+  range_list(0, min(a.size, b.size)).map(axis => a[axis] + b[axis])
+}
+
+// What the weights give at the origin.
+pub spec fn weighted_sum(weights: Numerators, samples: Samples) -> Int {
+  weights.entry_list().sum(entry => entry.value.value() * sample(samples, entry.key))
+}
+
+// What the weights give at `center`.
+pub spec fn sum_around(center: [Int], weights: Numerators, samples: Samples) -> Int {
+  weights.entry_list()
+    .sum(entry => entry.value.value() * sample(samples, vector_sum(entry.key, center)))
+}
+
+// What `outer` gives at the origin, once `inner` has been applied at every point.
+pub spec fn sum_in_turn(outer: Numerators, inner: Numerators, samples: Samples) -> Int {
+  outer.entry_list().sum(entry => entry.value.value() * sum_around(entry.key, inner, samples))
+}
+
+pub spec fn Polynomial.bottom(self) -> Int { @denominator.value() }
+
+// Whether the polynomial gives exactly top / bottom at the origin.
+pub spec fn Polynomial.gives(self, samples: Samples, top: Int, bottom: Int) -> Bool {
+  weighted_sum(@numerators, samples) * bottom == top * @bottom()
+}

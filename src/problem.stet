@@ -1,0 +1,22 @@
+// Why the package refused a call.
+pub type Problem =
+  // There was no point, or no coordinate, to tell the number of dimensions from.
+  | no_dimensions
+  | dimensions_differ(Int, Int)
+  // An offset, an order or a power of h doesn't fit in an Int.
+  | out_of_range
+
+pub Problem is Shown {
+  fn text(self) -> Text {
+    match self {
+      :no_dimensions => "at least one point, with at least one coordinate, is needed"
+      :dimensions_differ(expected, found) =>
+        "expected {expected.with_noun("dimension", "dimensions")}, but found {found}"
+      :out_of_range => "an offset, an order or a power of h is too large"
+    }
+  }
+}
+
+pub fn check_dimensions(expected: Int, found: Int) fails Problem {
+  if found != expected { fail :dimensions_differ(expected, found) }
+}
