@@ -1,7 +1,161 @@
 // Finite-difference stencils as values.
+//
+// A stencil estimates something about a function f at a point x by weighting nearby samples on a
+// grid whose spacing is h. Each of its terms is weight * f(x + offset * h) / h^n. The weights are
+// exact fractions, and h stays a symbol until the stencil is applied.
 
 pub module
 
 import ./src/fraction
+import ./src/notation
+import ./src/polynomial { Monomial, Polynomial, Samples, sum_in_turn, weighted_sum }
+import ./src/problem { check_dimensions }
 
 pub type Fraction = fraction.Fraction
+pub type Problem = problem.Problem
+pub type Dimensions = Int where it >= 1
+
+// Each monomial's first exponent is its power of 1/h, and the others are its offset.
+pub type Stencil { polynomial: Polynomial } where polynomial.variables >= 2
+
+pub Stencil is Equal
+
+// Stands for weight * f(x + offset * h) / h^over_h.
+pub data Term { offset: List<Int>, weight: Fraction, over_h: Int = 0 }
+
+// Makes a stencil from offsets and their weights. The weights of a repeated offset add up.
+pub fn Stencil.of(weights: [(List<Int>, Fraction)]) -> Stencil fails Problem {
+  (first, _) = weights.first() else fail :no_dimensions
+  dimensions = Dimensions.of(first.size) else fail :no_dimensions
+  for (offset, _) in weights { check_dimensions(dimensions, offset.size) }
+  from_terms(dimensions, weights.map(((offset, weight)) => Term { offset, weight }))
+}
+
+// Makes a stencil in one dimension, whose weights are at the offsets first, first + 1 and so on.
+pub fn Stencil.line(first: Int, weights: [Fraction]) -> Stencil fails Problem {
+  terms = List.filled_by(weights.size, at => Term { offset: [at], weight: weights[at] })
+  from_terms(1, terms).shift([first])
+}
+
+pub fn Stencil.zero(dimensions: Dimensions) -> Stencil { from_terms(dimensions, []) }
+
+// Returns the stencil that leaves every sample as it is.
+pub fn Stencil.identity(dimensions: Dimensions) -> Stencil {
+  from_terms(dimensions, [Term { offset: List.filled(dimensions, 0), weight: "1" }])
+}
+
+fn from_terms(dimensions: Dimensions, terms: [Term]) -> Stencil {
+  monomials =
+    terms.map(term => Monomial { exponents: [term.over_h] + term.offset, coefficient: term.weight })
+  Stencil { polynomial: Polynomial.of(dimensions + 1, monomials) }
+}
+
+pub fn Stencil.dimensions(self) -> Dimensions { @polynomial.variables - 1 }
+pub fn Stencil.is_zero(self) -> Bool { @polynomial.is_zero() }
+
+// Returns the terms whose weights aren't zero, sorted by their power of 1/h and then by offset.
+pub fn Stencil.terms(self) -> List<Term> {
+  @polynomial.monomials().map(monomial => Term {
+    offset: monomial.exponents[1..],
+    weight: monomial.coefficient,
+    over_h: monomial.exponents[0],
+  })
+}
+
+pub fn Stencil.add(self, other: Stencil) -> Stencil fails Problem {
+  claim fails == (@dimensions() != other.dimensions())
+  claim if succeeds {
+    every samples: Samples {
+      result.gives(
+        samples,
+        @top(samples) * other.bottom() + other.top(samples) * @bottom(),
+        @bottom() * other.bottom(),
+      )
+    }
+  }
+
+  check_dimensions(@dimensions(), other.dimensions())
+  Stencil { polynomial: @polynomial.add(other.polynomial) }
+}
+
+pub fn Stencil.sub(self, other: Stencil) -> Stencil fails Problem { @add(other.scale("-1")) }
+
+pub fn Stencil.scale(self, factor: Fraction) -> Stencil {
+  claim every samples: Samples {
+    result.gives(samples, @top(samples) * factor.top(), @bottom() * factor.bottom())
+  }
+
+  Stencil { polynomial: @polynomial.scale(factor) }
+}
+
+// Returns the stencil that applies `inner` and then this one. The order makes no difference.
+pub fn Stencil.compose(self, inner: Stencil) -> Stencil fails Problem {
+  claim if succeeds {
+    every samples: Samples {
+      result.gives(samples, @top_after(inner, samples), @bottom() * inner.bottom())
+    }
+  }
+
+  check_dimensions(@dimensions(), inner.dimensions())
+  Stencil { polynomial: @polynomial.mul(inner.polynomial) }
+}
+
+// Adds `distance` to every offset.
+pub fn Stencil.shift(self, distance: [Int]) -> Stencil fails Problem {
+  check_dimensions(@dimensions(), distance.size)
+  @compose(from_terms(@dimensions(), [Term { offset: distance, weight: "1" }]))
+}
+
+// Divides by h^power. A negative power multiplies.
+pub fn Stencil.over_h(self, power: Int) -> Stencil fails Problem {
+  origin = List.filled(@dimensions(), 0)
+  @compose(from_terms(@dimensions(), [Term { offset: origin, weight: "1", over_h: power }]))
+}
+
+// Lays a stencil of one dimension along an axis of a larger space. Axes are counted from 0.
+pub fn Stencil.along(self, axis: Int, dimensions: Dimensions) -> Stencil fails Problem {
+  check_dimensions(1, @dimensions())
+  if not (0 <= axis < dimensions) { fail :no_such_axis(axis) }
+
+  from_terms(dimensions, @terms().map(term => Term {
+    ..term,
+    offset: List.filled_by(dimensions, other => if other == axis { term.offset[0] } else { 0 }),
+  }))
+}
+
+// A stencil prints as its formula, such as "(f[-1] - 2 f[0] + f[1]) / h^2".
+pub Stencil is Shown {
+  fn text(self) -> Text {
+    if @is_zero() { return "0" }
+
+    terms = @terms()
+    terms.chunks_by(term => term.over_h).map(layer_text).join(" + ")
+  }
+}
+
+// A layer is the terms that have the same power of h.
+fn layer_text(layer: [Term]) -> Text {
+  sum = notation.sum(layer.map(term => (term.weight, "f{term.offset}")))
+  notation.times_h(sum, -i128(layer[0].over_h))
+}
+
+// The rest is only for claims.
+pub type Sample = polynomial.Sample
+
+// On some samples, a stencil gives `top(samples) / bottom()`. Since the samples may be anything,
+// what holds at the origin holds at every point, and for every h.
+pub spec fn Stencil.top(self, samples: Samples) -> Int {
+  weighted_sum(@polynomial.numerators, samples)
+}
+
+pub spec fn Stencil.bottom(self) -> Int { @polynomial.bottom() }
+
+// The same as `top`, once each sample has been replaced by the `top` of `inner` at that point.
+pub spec fn Stencil.top_after(self, inner: Stencil, samples: Samples) -> Int {
+  sum_in_turn(@polynomial.numerators, inner.polynomial.numerators, samples)
+}
+
+// Whether the stencil gives exactly top / bottom.
+pub spec fn Stencil.gives(self, samples: Samples, top: Int, bottom: Int) -> Bool {
+  @polynomial.gives(samples, top, bottom)
+}

@@ -3,6 +3,7 @@ pub type Problem =
   // There was no point, or no coordinate, to tell the number of dimensions from.
   | no_dimensions
   | dimensions_differ(Int, Int)
+  | no_such_axis(Int)
   // An offset, an order or a power of h doesn't fit in an Int.
   | out_of_range
 
@@ -12,6 +13,7 @@ pub Problem is Shown {
       :no_dimensions => "at least one point, with at least one coordinate, is needed"
       :dimensions_differ(expected, found) =>
         "expected {expected.with_noun("dimension", "dimensions")}, but found {found}"
+      :no_such_axis(axis) => "there is no axis {axis}"
       :out_of_range => "an offset, an order or a power of h is too large"
     }
   }

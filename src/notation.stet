@@ -1,0 +1,41 @@
+// How formulas are written.
+
+import ./fraction { Fraction }
+
+// Writes multiples of some symbols, as in "a - 1/2 b". An empty symbol stands for 1.
+pub fn sum(multiples: [(Fraction, Text)]) -> Text {
+  if multiples.is_empty() { return "0" }
+
+  var text = ""
+  for at, (coefficient, symbol) in multiples {
+    text.add(sign(at == 0, coefficient.sign() < 0))
+    text.add(multiple(coefficient.abs(), symbol))
+  }
+
+  text
+}
+
+table sign(is_first: Bool, is_negative: Bool) -> Str {
+  true  | false => ""
+  true  | true  => "-"
+  false | false => " + "
+  false | true  => " - "
+}
+
+fn multiple(amount: Fraction, symbol: Str) -> Text {
+  if symbol.is_empty() { return "{amount}" }
+  if amount == Fraction(1) { symbol } else { "{amount} {symbol}" }
+}
+
+pub fn power(symbol: Str, exponent: i128) -> Text {
+  if exponent == 1 { symbol } else { "{symbol}^{exponent}" }
+}
+
+pub fn times_h(formula: Str, exponent: i128) -> Text {
+  if exponent == 0 { return formula }
+  if exponent > 0 {
+    "({formula}) {power("h", exponent)}"
+  } else {
+    "({formula}) / {power("h", -exponent)}"
+  }
+}
