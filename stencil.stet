@@ -6,10 +6,13 @@
 
 pub module
 
+part src/derivative, src/analysis
+
 import ./src/fraction
 import ./src/notation
 import ./src/polynomial { Monomial, Polynomial, Samples, sum_in_turn, weighted_sum }
 import ./src/problem { check_dimensions }
+import ./src/taylor
 
 pub type Fraction = fraction.Fraction
 pub type Problem = problem.Problem
@@ -117,10 +120,12 @@ pub fn Stencil.along(self, axis: Int, dimensions: Dimensions) -> Stencil fails P
   check_dimensions(1, @dimensions())
   if not (0 <= axis < dimensions) { fail :no_such_axis(axis) }
 
-  from_terms(dimensions, @terms().map(term => Term {
-    ..term,
-    offset: List.filled_by(dimensions, other => if other == axis { term.offset[0] } else { 0 }),
-  }))
+  from_terms(dimensions, @terms()
+    .map(term => Term { ..term, offset: on_axis(term.offset[0], axis, dimensions) }))
+}
+
+fn on_axis(coordinate: Int, axis: Int, dimensions: Dimensions) -> List<Int> {
+  List.filled_by(dimensions, other => if other == axis { coordinate } else { 0 })
 }
 
 // A stencil prints as its formula, such as "(f[-1] - 2 f[0] + f[1]) / h^2".

@@ -16,3 +16,13 @@ pub fn divide_exactly(number: Integer, factor: Integer) -> Integer {
   if not division.remainder.is_zero() { panic("a factor leaves no remainder") }
   division.quotient
 }
+
+// Returns the product of the factorials of the orders.
+pub fn factorials(orders: [Int]) -> Integer {
+  var product = one
+  for order in orders {
+    for factor in 2..=order { product = product.mul_int(factor) }
+  }
+
+  product
+}

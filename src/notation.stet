@@ -39,3 +39,15 @@ pub fn times_h(formula: Str, exponent: i128) -> Text {
     "({formula}) / {power("h", -exponent)}"
   }
 }
+
+// Writes a partial derivative, as in "Dx^2 Dy". If all of the orders are 0, the text is empty.
+pub fn partial(orders: [Int]) -> Text {
+  var factors = List<Text>()
+  for axis, order in orders {
+    if order == 0 { continue }
+    symbol = if orders.size <= 3 { "D{Char("xyz"[axis])}" } else { "D{axis}" }
+    factors.push(power(symbol, order))
+  }
+
+  factors.join(" ")
+}

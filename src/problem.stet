@@ -4,6 +4,9 @@ pub type Problem =
   | no_dimensions
   | dimensions_differ(Int, Int)
   | no_such_axis(Int)
+  | negative_order
+  // Every weight is zero, so there's no derivative to speak of.
+  | zero_stencil
   // An offset, an order or a power of h doesn't fit in an Int.
   | out_of_range
 
@@ -14,6 +17,8 @@ pub Problem is Shown {
       :dimensions_differ(expected, found) =>
         "expected {expected.with_noun("dimension", "dimensions")}, but found {found}"
       :no_such_axis(axis) => "there is no axis {axis}"
+      :negative_order => "the order of a derivative can't be negative"
+      :zero_stencil => "a stencil whose weights are all zero approximates no derivative"
       :out_of_range => "an offset, an order or a power of h is too large"
     }
   }

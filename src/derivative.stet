@@ -1,0 +1,61 @@
+// What a stencil approximates.
+
+part of stencil
+
+// A sum of multiples of partial derivatives, such as Dx^2 + Dy^2. Each monomial's exponents are the
+// orders of a partial derivative.
+pub type Derivative { polynomial: Polynomial } where polynomial.variables >= 1
+
+pub Derivative is Equal
+
+// `orders` says how many times to differentiate along each axis, so [2, 1] is Dx^2 Dy.
+pub data Partial { orders: List<Int>, coefficient: Fraction }
+
+pub fn Derivative.partial(orders: [Int]) -> Derivative fails Problem {
+  if orders.is_empty() { fail :no_dimensions }
+  if orders.any(order => order < 0) { fail :negative_order }
+  if orders.sum(order => i128(order)) > Int.max_value() { fail :out_of_range }
+
+  Derivative {
+    polynomial: Polynomial.of(orders.size, [Monomial { exponents: orders, coefficient: "1" }]),
+  }
+}
+
+pub fn Derivative.laplacian(dimensions: Dimensions) -> Derivative {
+  monomials = List.filled_by(dimensions, axis => Monomial {
+    exponents: on_axis(2, axis, dimensions),
+    coefficient: "1",
+  })
+
+  Derivative { polynomial: Polynomial.of(dimensions, monomials) }
+}
+
+pub fn Derivative.dimensions(self) -> Dimensions { @polynomial.variables }
+
+// Returns the partial derivatives whose coefficients aren't zero. Lower orders come first, and then
+// earlier axes.
+pub fn Derivative.partials(self) -> List<Partial> {
+  @polynomial.monomials()
+    .reversed()
+    .map(monomial => Partial { orders: monomial.exponents, coefficient: monomial.coefficient })
+    .sorted_by(partial => partial.order())
+}
+
+pub fn Partial.order(self) -> Int { @orders.sum() }
+
+pub fn Derivative.add(self, other: Derivative) -> Derivative fails Problem {
+  Derivative { polynomial: @polynomial.add(other.polynomial) }
+}
+
+pub fn Derivative.scale(self, factor: Fraction) -> Derivative {
+  Derivative { polynomial: @polynomial.scale(factor) }
+}
+
+// The axes print as Dx, Dy and Dz, or as D0, D1 and so on if there are more than three.
+pub Derivative is Shown {
+  fn text(self) -> Text {
+    notation.sum(
+      @partials().map(partial => (partial.coefficient, notation.partial(partial.orders)))
+    )
+  }
+}
