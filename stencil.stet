@@ -6,16 +6,18 @@
 
 pub module
 
-part src/derivative, src/analysis
+part src/derivative, src/analysis, src/design
 
 import ./src/fraction
 import ./src/notation
 import ./src/polynomial { Monomial, Polynomial, Samples, sum_in_turn, weighted_sum }
 import ./src/problem { check_dimensions }
+import ./src/interpolation
 import ./src/taylor
 
 pub type Fraction = fraction.Fraction
 pub type Problem = problem.Problem
+pub type Shortfall = problem.Shortfall
 pub type Dimensions = Int where it >= 1
 
 // Each monomial's first exponent is its power of 1/h, and the others are its offset.

@@ -7,8 +7,15 @@ pub type Problem =
   | negative_order
   // Every weight is zero, so there's no derivative to speak of.
   | zero_stencil
+  | zero_derivative
+  // No weights on the available points reach the wanted accuracy.
+  | too_few_points(Shortfall)
   // An offset, an order or a power of h doesn't fit in an Int.
   | out_of_range
+
+// `best` is the highest accuracy that the points allow, if they can approximate the derivative at
+// all.
+pub data Shortfall { wanted: Int, best: Int? }
 
 pub Problem is Shown {
   fn text(self) -> Text {
@@ -19,6 +26,11 @@ pub Problem is Shown {
       :no_such_axis(axis) => "there is no axis {axis}"
       :negative_order => "the order of a derivative can't be negative"
       :zero_stencil => "a stencil whose weights are all zero approximates no derivative"
+      :zero_derivative => "a derivative whose coefficients are all zero has no order of accuracy"
+      :too_few_points(Shortfall { wanted, best: some(best) }) =>
+        "too few points for accuracy {wanted}: these reach only {best}"
+      :too_few_points(Shortfall { wanted, best: none }) =>
+        "too few points for accuracy {wanted}: these can't approximate the derivative at all"
       :out_of_range => "an offset, an order or a power of h is too large"
     }
   }

@@ -31,3 +31,28 @@ pub fn series_term(terms: [Term], h_power: Int) -> List<Partial> {
 
   partials
 }
+
+// Whether any weights on these points give Dx^x Dy^y with this accuracy. It writes out every Taylor
+// condition, and looks for a contradiction by Gaussian elimination.
+pub fn is_possible(x: Int, y: Int, points: [List<Int>], accuracy: Int) -> Bool {
+  var rows = List<List<Fraction>>()
+  for along_x in 0..x + y + accuracy {
+    for along_y in 0..x + y + accuracy - along_x {
+      left =
+        points.map(point => taylor_factor(point[0], along_x).mul(taylor_factor(point[1], along_y)))
+      rows.push(left + [Fraction(Int(along_x == x and along_y == y))])
+    }
+  }
+
+  while rows.pop() is some(row) {
+    column = row.find_where(entry => not entry.is_zero()) else continue
+    if column == points.size { return false }
+
+    for edit other in rows {
+      ratio = other[column].div(row[column]) else panic("that entry isn't zero")
+      for at, entry in row { other[at] = other[at].sub(entry.mul(ratio)) }
+    }
+  }
+
+  true
+}

@@ -1,0 +1,112 @@
+import stencil { Derivative, Shortfall, Stencil, box }
+import ./helpers { Few, Near, curvature, laplacian, slope }
+import ./model
+
+fn weights(order: Int, low: Int, high: Int) -> Text {
+  found = Stencil.approximating(Derivative.partial([order]), box([low], [high]), 1)
+  found.terms().map(term => "{term.weight}").join(" ")
+}
+
+test "the weights are those of Fornberg's tables" {
+  expect weights(1, -2, 2) == "1/12 -2/3 2/3 -1/12"
+  expect weights(2, -4, 4) == "-1/560 8/315 -1/5 8/5 -205/72 8/5 -1/5 8/315 -1/560"
+  expect weights(4, -3, 3) == "-1/6 2 -13/2 28/3 -13/2 2 -1/6"
+  expect weights(1, 0, 4) == "-25/12 4 -3 4/3 -1/4"
+  expect weights(0, -1, 1) == "1"
+}
+
+test "a square of offsets gives the textbook stencils" {
+  square = box([-1, -1], [1, 1])
+  expect Stencil.approximating(Derivative.laplacian(2), square, 2) == laplacian()
+  expect Stencil.approximating(Derivative.partial([1, 1]), square, 2)
+    == slope().along(0, 2).compose(slope().along(1, 2))
+}
+
+test "a sum can be possible where its parts aren't" {
+  cross: List<List<Int>> = [[0, 0], [1, 1], [1, -1], [-1, 1], [-1, -1]]
+  expect "{Stencil.approximating(Derivative.laplacian(2), cross, 2)}"
+    == "(1/2 f[-1, -1] + 1/2 f[-1, 1] - 2 f[0, 0] + 1/2 f[1, -1] + 1/2 f[1, 1]) / h^2"
+  expect Stencil.approximating(Derivative.partial([2, 0]), cross, 1) fails :too_few_points(
+    Shortfall { wanted: 1, best: none }
+  )
+}
+
+test "derivatives of different orders can be asked for together" {
+  wanted = Derivative.partial([1]).scale("-2/3").add(Derivative.partial([2]).scale("0.1"))
+  expect Stencil.approximating(wanted, box([-1], [1]), 2)
+    == slope().scale("-2/3").add(curvature().scale("0.1"))
+}
+
+test "too few points are refused, with the accuracy that they do allow" {
+  second = Derivative.partial([2])
+  expect Stencil.approximating(second, [[-1], [0], [1]], 2) == curvature()
+  expect Stencil.approximating(second, [[-1], [0], [1]], 3) fails :too_few_points(Shortfall {
+    wanted: 3,
+    best: some(2),
+  })
+
+  expect Stencil.approximating(second, [[0], [1], [2]], 2) fails :too_few_points(Shortfall {
+    wanted: 2,
+    best: some(1),
+  })
+
+  expect Stencil.approximating(second, [[0], [1], [1]], 1) fails :too_few_points(Shortfall {
+    wanted: 1,
+    best: none,
+  })
+
+  expect Stencil.approximating(second, [], 1) fails :too_few_points(Shortfall {
+    wanted: 1,
+    best: none,
+  })
+}
+
+test "extreme requests are answered at once" {
+  (least, most) = (Int.min_value(), Int.max_value())
+  expect Stencil.approximating(Derivative.partial([most]), box([-1], [1]), 1) fails :too_few_points(
+    _
+  )
+  expect Stencil.approximating(Derivative.partial([1]), box([-1], [1]), most) fails :too_few_points(
+    _
+  )
+  expect Stencil.approximating(Derivative.partial([1]), [[least], [0], [most]], 2).terms().size == 3
+}
+
+test "a malformed request is refused" {
+  expect Stencil.approximating(Derivative.laplacian(2), [[0]], 1) fails :dimensions_differ(2, 1)
+  expect Stencil.approximating(Derivative.laplacian(1).scale("0"), [[0]], 1) fails :zero_derivative
+  expect box([0], [1, 1]) fails :dimensions_differ(1, 2)
+}
+
+test "a request is refused exactly when no weights could meet it" (
+  x: Few,
+  y: Few,
+  drawn: [(Near, Near)],
+  extra: Few,
+) {
+  expect_as_modeled(x, y, drawn.map(point => [point.0, point.1].list()), extra + 1)
+}
+
+test "so is a request on each subset of a small square" {
+  square = box([-1, -1], [1, 1])
+  (x, y, accuracy) = each((1, 0, 2), (1, 1, 1), (0, 2, 2))
+  for mask in 0..1 << square.size {
+    subset = square.filter(point => ((mask >> (3 * point[0] + point[1] + 4)) & 1) == 1)
+    expect_as_modeled(x, y, subset, accuracy)
+  }
+}
+
+fn expect_as_modeled(x: Int, y: Int, offsets: [List<Int>], accuracy: Int) {
+  derivative = Derivative.partial([x, y])
+  if not model.is_possible(x, y, offsets, accuracy) {
+    expect Stencil.approximating(derivative, offsets, accuracy) fails :too_few_points(_)
+    return
+  }
+
+  terms = Stencil.approximating(derivative, offsets, accuracy).terms()
+  expect terms.all(term => offsets.has(term.offset))
+  for h_power in -x - y..accuracy {
+    expect model.series_term(terms, h_power)
+      == if h_power == 0 { derivative.partials() } else { [] }
+  }
+}
