@@ -6,9 +6,11 @@
 
 pub module
 
-part src/derivative, src/analysis, src/design
+part src/derivative, src/analysis, src/design, src/edges
 
+import big { Integer }
 import ./src/fraction
+import ./src/integers
 import ./src/notation
 import ./src/polynomial { Monomial, Polynomial, Samples, sum_in_turn, weighted_sum }
 import ./src/problem { check_dimensions }

@@ -1,0 +1,76 @@
+import stencil { Derivative, Room, Shortfall, Stencil, box }
+import ./helpers { Drawn, Few, curvature, laplacian, slope }
+import ./model
+
+const first_point = Room { before: 0 }
+
+test "central differences become the textbook one-sided ones" {
+  expect "{slope().one_sided([first_point])}" == "(-3/2 f[0] + 2 f[1] - 1/2 f[2]) / h"
+  expect "{slope().one_sided([Room { after: 0 }])}" == "(1/2 f[-2] - 2 f[-1] + 3/2 f[0]) / h"
+  expect "{curvature().one_sided([first_point])}" == "(2 f[0] - 5 f[1] + 4 f[2] - f[3]) / h^2"
+
+  fourth_order = Stencil.approximating(Derivative.partial([1]), box([-2], [2]), 4)
+  expect fourth_order.one_sided([Room { before: 1 }])
+    == Stencil.line(-1, ["-1/4", "-5/6", "3/2", "-1/2", "1/12"]).over_h(1)
+}
+
+test "a corner is one-sided along both axes" {
+  corner = [first_point, first_point]
+  bend = curvature().one_sided([first_point])
+  expect laplacian().one_sided(corner) == bend.along(0, 2).add(bend.along(1, 2))
+
+  rise = slope().one_sided([first_point])
+  mixed = slope().along(0, 2).compose(slope().along(1, 2))
+  expect mixed.one_sided(corner) == rise.along(0, 2).compose(rise.along(1, 2))
+}
+
+test "a stencil that fits is left alone" {
+  expect slope().one_sided([Room { before: 1, after: 1 }]) == slope()
+  expect Stencil.zero(1).one_sided([Room { before: 0, after: 0 }]) == Stencil.zero(1)
+}
+
+test "a grid that's too short for the accuracy is refused" {
+  expect curvature().one_sided([Room { before: 0, after: 2 }]) fails :too_few_points(Shortfall {
+    wanted: 2,
+    best: some(1),
+  })
+
+  expect curvature().one_sided([Room { before: 0, after: 1 }]) fails :too_few_points(Shortfall {
+    wanted: 2,
+    best: none,
+  })
+
+  expect laplacian().one_sided([first_point]) fails :dimensions_differ(2, 1)
+}
+
+test "the most distant sample is brought in" {
+  distant = Stencil.identity(1).shift([Int.min_value()])
+  expect distant.one_sided([first_point]) == Stencil.identity(1)
+}
+
+type Side = Int where 0 <= it <= 4
+
+test "an edge version stays inside and keeps the series, or else none could" (
+  drawn: Drawn,
+  left: Few,
+  right: Side,
+  below: Side,
+  above: Few,
+) {
+  subject = drawn.stencil()
+  if subject.is_zero() { return }
+
+  analysis = subject.analyze()
+  accuracy = analysis.accuracy() else return
+  inside = box([-left, -below], [right, above])
+  rooms = [Room { before: left, after: right }, Room { before: below, after: above }]
+  folded = subject.one_sided(rooms) catch :too_few_points(_) {
+    expect Stencil.approximating(analysis.derivative, inside, accuracy) fails :too_few_points(_)
+    return
+  }
+
+  expect folded.terms().all(term => inside.has(term.offset))
+  for h_power in -2..analysis.h_power + accuracy {
+    expect model.series_term(folded.terms(), h_power) == model.series_term(subject.terms(), h_power)
+  }
+}
