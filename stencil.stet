@@ -6,7 +6,7 @@
 
 pub module
 
-part src/derivative, src/analysis, src/design, src/edges
+part src/derivative, src/analysis, src/design, src/edges, src/grid
 
 import big { Integer }
 import ./src/fraction
@@ -15,9 +15,12 @@ import ./src/notation
 import ./src/polynomial { Monomial, Polynomial, Samples, sum_in_turn, weighted_sum }
 import ./src/problem { check_dimensions }
 import ./src/interpolation
+import ./src/scalar
+import ./src/region { Region, Span }
 import ./src/taylor
 
 pub type Fraction = fraction.Fraction
+pub trait Scalar = scalar.Scalar
 pub type Problem = problem.Problem
 pub type Shortfall = problem.Shortfall
 pub type Dimensions = Int where it >= 1

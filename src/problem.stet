@@ -10,6 +10,10 @@ pub type Problem =
   | zero_derivative
   // No weights on the available points reach the wanted accuracy.
   | too_few_points(Shortfall)
+  | bad_shape
+  | bad_spacing
+  // A float was infinite or NaN, or a fraction was too large to become one.
+  | not_finite
   // An offset, an order or a power of h doesn't fit in an Int.
   | out_of_range
 
@@ -31,6 +35,9 @@ pub Problem is Shown {
         "too few points for accuracy {wanted}: these reach only {best}"
       :too_few_points(Shortfall { wanted, best: none }) =>
         "too few points for accuracy {wanted}: these can't approximate the derivative at all"
+      :bad_shape => "a grid's sizes can't be negative, and have to multiply to its number of values"
+      :bad_spacing => "the spacing has to be positive and finite"
+      :not_finite => "a number isn't finite as a float"
       :out_of_range => "an offset, an order or a power of h is too large"
     }
   }

@@ -1,6 +1,7 @@
 // Stencils for the tests to share, both familiar and generated.
 
-import stencil { Fraction, Stencil }
+import random
+import stencil { Fraction, Grid, Stencil }
 
 pub fn forward() -> Stencil { Stencil.line(0, ["-1", "1"]).over_h(1) }
 pub fn backward() -> Stencil { Stencil.line(-1, ["-1", "1"]).over_h(1) }
@@ -28,4 +29,9 @@ pub fn Drawn.stencil(self) -> Stencil {
   }
 
   sum
+}
+
+pub fn noise(shape: [Int], seed: u64) -> Grid<Fraction> {
+  var rng = random.new(seed)
+  Grid.sampled(shape, _ => Fraction(rng.below(2001) - 1000, rng.below(5) + 1))
 }

@@ -1,7 +1,7 @@
 // A slow, plain version of Taylor's theorem in two dimensions. It shares only Fraction with the
 // code.
 
-import stencil { Fraction, Partial, Term }
+import stencil { Fraction, Grid, Partial, Term }
 
 // Returns step^order / order!.
 pub fn taylor_factor(step: Int, order: Int) -> Fraction {
@@ -55,4 +55,17 @@ pub fn is_possible(x: Int, y: Int, points: [List<Int>], accuracy: Int) -> Bool {
   }
 
   true
+}
+
+// Returns what the terms give at a point when h is 2/3, or none if a sample is missing.
+pub fn value_at(terms: [Term], grid: Grid<Fraction>, point: [Int]) -> Fraction? {
+  var sum = Fraction(0)
+  for term in terms {
+    sample = try grid.get(List.filled_by(point.size, axis => point[axis] + term.offset[axis]))
+    var part = term.weight.mul(sample)
+    for _ in 0..term.over_h { part = part.mul("3/2") }
+    sum = sum.add(part)
+  }
+
+  sum
 }

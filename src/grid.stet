@@ -1,0 +1,114 @@
+// Applying a stencil to a grid of samples.
+
+part of stencil
+
+// Holds a value at each point of a box. In `values`, the last axis varies fastest.
+pub type Grid<T: Scalar> { region: Region, pub readonly values: List<T> }
+
+pub Grid is Equal
+
+// `shape` is the number of points along each axis. The first point is the origin.
+pub fn Grid.new(shape: [Int], take values: List<T>) -> Grid<T> fails Problem {
+  region = Region.of_shape(shape)
+  if values.size != region.count() { fail :bad_shape }
+  Grid { region, values }
+}
+
+pub fn Grid.sampled(shape: [Int], value_at: fn([Int]) -> T) -> Grid<T> fails Problem {
+  region = Region.of_shape(shape)
+  Grid { values: List.filled_by(region.count(), index => value_at(region.point_at(index))), region }
+}
+
+pub fn Grid.shape(self) -> List<Int> { @region.spans.map(span => span.size()) }
+
+// Returns the coordinates of the first point.
+pub fn Grid.first(self) -> List<Int> { @region.first() }
+
+// Returns none if the point isn't in the grid.
+pub fn Grid.get(self, point: [Int]) -> T? { @values[try @region.index_of(point)] }
+
+// Applies the stencil at each point whose samples are all in the grid. Points keep their
+// coordinates, so a central difference on the points 0 to 9 gives a grid of the points 1 to 8.
+pub fn Stencil.apply<T: Scalar>(self, grid: Grid<T>, spacing: T) -> Grid<T> fails Problem {
+  check_dimensions(@dimensions(), grid.region.spans.size)
+  h = exact_spacing(spacing)
+
+  region = @interior(grid.region)
+  var output = Grid { region, values: List.filled(region.count(), T.zero()) }
+  if region.count() > 0 { @apply_within(region, grid, h, edit output) }
+  output
+}
+
+// Gives h a value, which leaves a plain weight for each offset. That suits a loop or a matrix of
+// your own.
+pub fn Stencil.weights_at(self, spacing: Fraction) -> List<(List<Int>, Fraction)> fails Problem {
+  if spacing.sign() <= 0 { fail :bad_spacing }
+
+  plain = @terms().map(term => Term { offset: term.offset, weight: term.weight_at(spacing) })
+  from_terms(@dimensions(), plain).terms().map(term => (term.offset, term.weight))
+}
+
+fn Term.weight_at(self, h: Fraction) -> Fraction fails Problem {
+  power = Size.of(i128(@over_h).abs()) else fail :out_of_range
+  (above, below) = (h.numerator.pow(power), h.denominator.pow(power))
+  @weight.mul(
+    if @over_h < 0 {
+      Fraction.from_integers(above, below)
+    } else {
+      Fraction.from_integers(below, above)
+    }
+  )
+}
+
+fn exact_spacing<T: Scalar>(spacing: T) -> Fraction fails Problem {
+  if spacing.exact() is some(h) and h.sign() > 0 { h } else { fail :bad_spacing }
+}
+
+// Returns the points at which the stencil reads only inside the region.
+fn Stencil.interior(self, region: Region) -> Region fails Problem {
+  Region {
+    spans: List.filled_by(region.spans.size, axis => {
+      (lowest, highest) = @reach(axis)
+      region.spans[axis].centers(lowest, highest)
+    }),
+  }
+}
+
+// Returns the lowest and the highest step along the axis.
+fn Stencil.reach(self, axis: Int) -> (Int, Int) {
+  steps = @terms().map(term => term.offset[axis]).sorted()
+  if steps.is_empty() { (0, 0) } else { (steps[0], steps[steps.size - 1]) }
+}
+
+// Fills in a part of the output, which mustn't be empty.
+fn Stencil.apply_within<T: Scalar>(
+  self,
+  part: Region,
+  input: Grid<T>,
+  h: Fraction,
+  edit output: Grid<T>,
+) fails Problem {
+  // Each tap has the index of the sample that it reads for the part's first point.
+  taps = @weights_at(h).map(
+    ((offset, weight)) => (
+      input.region.index_of(polynomial.moved(part.first(), offset)) else panic("the stencil fits"),
+      T.nearest(weight) else fail Problem.not_finite,
+    )
+  )
+
+  first = output.region.index_of(part.first()) else panic("the part is in the output")
+  size = part.row_size()
+  input_rows = part.rows_in(input.region)
+  for row, output_row in part.rows_in(output.region) {
+    for (index, weight) in taps {
+      (to, from) = (first + output_row, index + input_rows[row])
+      add_scaled(edit output.values[to..to + size], input.values[from..from + size], weight)
+    }
+  }
+}
+
+simd fn add_scaled<T: Scalar>(edit sums: [T], samples: [T], weight: T) {
+  require sums.size == samples.size
+
+  for at in 0..sums.size { sums[at] = sums[at].plus_product(weight, samples[at]) }
+}

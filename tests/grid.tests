@@ -1,0 +1,82 @@
+import stencil { Fraction, Grid, Stencil, box }
+import ./helpers { Drawn, curvature, forward, laplacian, noise, slope }
+import ./model
+
+type Side = Int where 0 <= it <= 12
+
+test "points keep their coordinates" {
+  cubes = Grid.sampled([5], point => Fraction(point[0].pow(3), 8))
+  bend = curvature().apply(cubes, "1/2")
+  expect bend.first() == [1] and bend.shape() == [3] and "{bend.values}" == "[3, 6, 9]"
+  expect bend.get([0]) is none and bend.get([1, 1]) is none
+}
+
+test "floats work too" {
+  bowl = Grid.sampled([4, 40], point => F64(point[0] * point[0] + 2 * point[1] * point[1]) / 16.0)
+  expect laplacian().apply(bowl, 0.25).values == List.filled(2 * 38, 6.0)
+}
+
+test "applying gives the plain sum, wherever its samples exist" (
+  drawn: Drawn,
+  width: Side,
+  height: Side,
+  seed: u64,
+) {
+  subject = drawn.stencil()
+  if subject.is_zero() { return }
+
+  grid = noise([width, height], seed)
+  (applied, terms) = (subject.apply(grid, "2/3"), subject.terms())
+  for point in box([-3, -3], [width + 4, height + 4]) {
+    expect applied.get(point) == model.value_at(terms, grid, point)
+  }
+}
+
+test "so it does in four dimensions" {
+  subject = Stencil.of([([1, 0, -1, 0], "2"), ([0, -2, 0, 1], "-1/3"), ([0, 0, 1, -1], "5")])
+  grid = noise([3, 4, 5, 6], 1)
+  applied = subject.apply(grid, "2/3")
+  expect applied.shape() == [2, 2, 3, 4]
+  for point in box([0, 0, 0, 0], [2, 3, 4, 5]) {
+    expect applied.get(point) == model.value_at(subject.terms(), grid, point)
+  }
+}
+
+test "applying a composed stencil equals applying its parts in turn" (
+  first: Drawn,
+  second: Drawn,
+  width: Side,
+  seed: u64,
+) {
+  (outer, inner) = (first.stencil(), second.stencil())
+  grid = noise([14 - width, 14], seed)
+  at_once = outer.compose(inner).apply(grid, "2/3")
+  in_turn = outer.apply(inner.apply(grid, "2/3"), "2/3")
+
+  // The zero stencil reads nothing, so it has values at more points than the other part does.
+  if outer.is_zero() or inner.is_zero() {
+    expect (at_once.values + in_turn.values).all(value => value.is_zero())
+  } else {
+    expect at_once == in_turn
+  }
+}
+
+test "a spacing merges the powers of h" {
+  mixed = Stencil.identity(1).over_h(-1).add(forward())
+  expect "{mixed.weights_at("1/10")}" == "[([0], -99/10), ([1], 10)]"
+  expect mixed.weights_at("0") fails :bad_spacing
+}
+
+test "a bad grid or spacing is refused" {
+  expect Grid<F64>.new([], [1.0]) fails :no_dimensions
+  expect Grid<F64>.new([2, 2], [1.0]) fails :bad_shape
+  expect Grid<F64>.new([-1, -1], [1.0]) fails :bad_shape
+  expect Grid.sampled([1 << 31, each(1 << 31, 1 << 33)], _ => 0.0) fails :bad_shape
+
+  grid = Grid<F64>.new([3], [1.0, 2.0, 4.0])
+  expect laplacian().apply(grid, 1.0) fails :dimensions_differ(2, 1)
+  expect slope().apply(grid, each(0.0, -1.0, F64.infinity(), 0.0 / 0.0)) fails :bad_spacing
+  expect curvature().apply(grid, 1e-200) fails :not_finite
+  expect Stencil.identity(1).shift([Int.min_value()]).apply(grid, 1.0) fails :out_of_range
+  expect Stencil.identity(1).over_h(Int.min_value()).apply(grid, 2.0) fails :out_of_range
+}
