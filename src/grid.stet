@@ -39,6 +39,48 @@ pub fn Stencil.apply<T: Scalar>(self, grid: Grid<T>, spacing: T) -> Grid<T> fail
   output
 }
 
+// Applies the stencil at every point of the grid, using its one-sided versions near the edges. It
+// fails with `too_few_points` if the grid is too small for those to keep the accuracy.
+pub fn Stencil.apply_with_edges<T: Scalar>(self, grid: Grid<T>, spacing: T) -> Grid<T>
+    fails Problem {
+  check_dimensions(@dimensions(), grid.region.spans.size)
+  h = exact_spacing(spacing)
+
+  zones = List.filled_by(@dimensions(), axis => @zones(axis, grid.region.spans[axis]))
+  choices = Region.of_shape(zones.map(along_axis => along_axis.size))
+  var output = Grid { region: grid.region, values: List.filled(grid.values.size, T.zero()) }
+  for index in 0..choices.count() {
+    choice = choices.point_at(index)
+    chosen = List.filled_by(zones.size, axis => zones[axis][choice[axis]])
+    part = Region { spans: chosen.map(zone => zone.span) }
+    @one_sided(chosen.map(zone => zone.room)).apply_within(part, grid, h, edit output)
+  }
+
+  output
+}
+
+// A stretch of an axis that can share one version of a stencil, and the room at its first point.
+data Zone { span: Span, room: Room }
+
+// Each point near an edge is a zone of its own, and all those between make up one more.
+fn Stencil.zones(self, axis: Int, whole: Span) -> List<Zone> {
+  (lowest, highest) = @reach(axis)
+  var zones = List<Zone>(), start = whole.start
+  while start < whole.end {
+    room = Room { before: start - whole.start, after: whole.end - start - 1 }
+    end = if room.has(lowest) and room.has(highest) {
+      whole.end - max(highest, 0)
+    } else {
+      start + 1
+    }
+
+    zones.push(Zone { span: Span { start, end }, room })
+    start = end
+  }
+
+  zones
+}
+
 // Gives h a value, which leaves a plain weight for each offset. That suits a loop or a matrix of
 // your own.
 pub fn Stencil.weights_at(self, spacing: Fraction) -> List<(List<Int>, Fraction)> fails Problem {

@@ -1,4 +1,4 @@
-import stencil { Fraction, Grid, Stencil, box }
+import stencil { Fraction, Grid, Room, Stencil, box }
 import ./helpers { Drawn, curvature, forward, laplacian, noise, slope }
 import ./model
 
@@ -59,6 +59,40 @@ test "applying a composed stencil equals applying its parts in turn" (
   } else {
     expect at_once == in_turn
   }
+}
+
+test "with edges, a cubic's Laplacian is exact up to the corners" {
+  cubic = Grid.sampled([4, 5], point => F64(point[0].pow(3) + point[0] * point[1].pow(2)))
+  expect laplacian().apply_with_edges(cubic, 1.0)
+    == Grid.sampled([4, 5], point => F64(8 * point[0]))
+}
+
+test "with edges, each point gets the version for its own room" (drawn: Drawn, seed: u64) {
+  subject = drawn.stencil()
+  grid = Stencil.identity(2).shift([3, -1]).apply(noise([8, 7], seed), "1")
+  points = box([-3, 1], [4, 7])
+  applied = subject.apply_with_edges(grid, "2/3") catch :too_few_points(_) {
+    expect points.map(point => subject.one_sided(rooms_at(point))) fails :too_few_points(_)
+    return
+  }
+
+  expect applied.first() == grid.first() and applied.shape() == grid.shape()
+  for point in points {
+    expect applied.get(point)
+      == model.value_at(subject.one_sided(rooms_at(point)).terms(), grid, point)
+  }
+}
+
+fn rooms_at(point: [Int]) -> List<Room> {
+  [
+    Room { before: point[0] + 3, after: 4 - point[0] },
+    Room { before: point[1] - 1, after: 7 - point[1] },
+  ]
+}
+
+test "with edges, a grid that's too small is refused, unless it's empty" {
+  expect laplacian().apply_with_edges(noise([9, 3], 1), "1") fails :too_few_points(_)
+  expect laplacian().apply_with_edges(noise([9, 0], 1), "1").shape() == [9, 0]
 }
 
 test "a spacing merges the powers of h" {
