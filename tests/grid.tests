@@ -67,25 +67,29 @@ test "with edges, a cubic's Laplacian is exact up to the corners" {
     == Grid.sampled([4, 5], point => F64(8 * point[0]))
 }
 
-test "with edges, each point gets the version for its own room" (drawn: Drawn, seed: u64) {
+test "with edges, each point gets the version for its own room" (
+  drawn: Drawn,
+  width: Side,
+  seed: u64,
+) {
   subject = drawn.stencil()
-  grid = Stencil.identity(2).shift([3, -1]).apply(noise([8, 7], seed), "1")
-  points = box([-3, 1], [4, 7])
+  grid = Stencil.identity(2).shift([3, -1]).apply(noise([width, 7], seed), "1")
+  points = box([-3, 1], [width - 4, 7])
   applied = subject.apply_with_edges(grid, "2/3") catch :too_few_points(_) {
-    expect points.map(point => subject.one_sided(rooms_at(point))) fails :too_few_points(_)
+    expect points.map(point => subject.one_sided(rooms_at(point, width))) fails :too_few_points(_)
     return
   }
 
   expect applied.first() == grid.first() and applied.shape() == grid.shape()
   for point in points {
     expect applied.get(point)
-      == model.value_at(subject.one_sided(rooms_at(point)).terms(), grid, point)
+      == model.value_at(subject.one_sided(rooms_at(point, width)).terms(), grid, point)
   }
 }
 
-fn rooms_at(point: [Int]) -> List<Room> {
+fn rooms_at(point: [Int], width: Int) -> List<Room> {
   [
-    Room { before: point[0] + 3, after: 4 - point[0] },
+    Room { before: point[0] + 3, after: width - 4 - point[0] },
     Room { before: point[1] - 1, after: 7 - point[1] },
   ]
 }
