@@ -6,7 +6,7 @@
 
 pub module
 
-part src/derivative, src/analysis, src/design, src/edges, src/grid
+part src/derivative, src/analysis, src/design, src/edges, src/grid, src/wave
 
 import big { Integer }
 import ./src/fraction
@@ -18,6 +18,7 @@ import ./src/interpolation
 import ./src/scalar
 import ./src/region { Region, Span }
 import ./src/taylor
+import ./src/trigonometry
 
 pub type Fraction = fraction.Fraction
 pub trait Scalar = scalar.Scalar

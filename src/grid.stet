@@ -86,20 +86,22 @@ fn Stencil.zones(self, axis: Int, whole: Span) -> List<Zone> {
 pub fn Stencil.weights_at(self, spacing: Fraction) -> List<(List<Int>, Fraction)> fails Problem {
   if spacing.sign() <= 0 { fail :bad_spacing }
 
-  plain = @terms().map(term => Term { offset: term.offset, weight: term.weight_at(spacing) })
+  plain = @terms().map(term => Term {
+    offset: term.offset,
+    weight: term.weight.mul(power_of(spacing, -i128(term.over_h))),
+  })
+
   from_terms(@dimensions(), plain).terms().map(term => (term.offset, term.weight))
 }
 
-fn Term.weight_at(self, h: Fraction) -> Fraction fails Problem {
-  power = Size.of(i128(@over_h).abs()) else fail :out_of_range
-  (above, below) = (h.numerator.pow(power), h.denominator.pow(power))
-  @weight.mul(
-    if @over_h < 0 {
-      Fraction.from_integers(above, below)
-    } else {
-      Fraction.from_integers(below, above)
-    }
-  )
+fn power_of(base: Fraction, exponent: i128) -> Fraction fails Problem {
+  size = Size.of(exponent.abs()) else fail :out_of_range
+  (above, below) = (base.numerator.pow(size), base.denominator.pow(size))
+  if exponent >= 0 {
+    Fraction.from_integers(above, below)
+  } else {
+    Fraction.from_integers(below, above)
+  }
 }
 
 fn exact_spacing<T: Scalar>(spacing: T) -> Fraction fails Problem {

@@ -1,0 +1,73 @@
+import math { pi }
+import stencil { Complex, Grid, Stencil }
+import ./helpers { Drawn, backward, curvature, forward, laplacian, slope }
+
+fn is_close(found: F64?, expected: F64) -> Bool {
+  found is some(value) and (value - expected).abs() <= 1e-14 * expected.abs()
+}
+
+test "familiar stencils have their textbook factors, on waves of any length" {
+  k = each(1e-100, 1e-9, 0.01, 1.0, -2.5, 2.0 * pi, 1e22)
+  central = slope().effect_on_wave([k], 0.5)
+  expect central.factor.real == 0.0
+    and is_close(central.factor.imaginary, 2.0 * (k / 2.0).sin_full_range())
+  expect central.ideal == Complex { real: 0.0, imaginary: k }
+
+  bend = curvature().effect_on_wave([k], 0.5)
+  expect is_close(bend.factor.real, -16.0 * (k / 4.0).sin_full_range().powi(2))
+    and bend.factor.imaginary == 0.0
+  expect bend.ideal == Complex { real: -k * k, imaginary: 0.0 }
+
+  // This is an upwind scheme's damping, which is tiny beside the imaginary part on a long wave.
+  expect is_close(
+    backward().effect_on_wave([k], 0.5).factor.real,
+    4.0 * (k / 4.0).sin_full_range().powi(2),
+  )
+}
+
+test "a high derivative isn't lost in rounding" {
+  var high = Stencil.identity(1)
+  for _ in 0..10 { high = high.compose(curvature()) }
+  expect is_close(high.effect_on_wave([0.125], 1.0).factor.real, (2.0 * F64(0.0625).sin()).powi(20))
+}
+
+test "a forward difference is half a step ahead, and a little weak" {
+  effect = forward().over_h(each(-1, 0, 2)).effect_on_wave([2.0], 0.25)
+  expect is_close(effect.phase_error(), 0.25)
+  expect is_close(effect.amplitude_ratio(), F64(0.25).sin() / 0.25)
+}
+
+test "a wave that the derivative removes has nothing to compare with" {
+  effect = each(slope().along(0, 2), Stencil.zero(2)).effect_on_wave([0.0, 1.0], 1.0)
+  expect effect.factor.abs() == 0.0
+  expect effect.amplitude_ratio() is none and effect.phase_error() is none
+}
+
+test "the factor is what applying the stencil does" (drawn: Drawn, along_x: i8, along_y: i8) {
+  subject = drawn.stencil()
+  k = [F64(along_x) / 8.0, F64(along_y) / 8.0]
+  factor = subject.effect_on_wave(k, 0.5).factor
+
+  wave = Grid.sampled([9, 9], point => (0.5 * (k[0] * F64(point[0]) + k[1] * F64(point[1]))).cos())
+  applied = subject.apply(wave, 0.5)
+  for x in 4..=6 {
+    expected = factor.abs() * (0.5 * (k[0] * F64(x) + k[1] * 5.0) + factor.angle()).cos()
+    expect applied.get([x, 5]) is some(value) and (value - expected).abs() < 1e-11
+  }
+}
+
+test "on a fine grid, the factor nears the ideal" (drawn: Drawn) {
+  subject = drawn.stencil()
+  if subject.is_zero() { return }
+
+  effect = subject.effect_on_wave([1.0, pi], 1e-20)
+  expect is_close(effect.amplitude_ratio(), 1.0)
+  expect effect.phase_error() is some(error) and error.abs() < 1e-14
+}
+
+test "a bad wave is refused" {
+  expect laplacian().effect_on_wave([1.0], 1.0) fails :dimensions_differ(2, 1)
+  expect slope().effect_on_wave([F64.infinity()], 1.0) fails :not_finite
+  expect slope().effect_on_wave([1.0], 0.0) fails :bad_spacing
+  expect curvature().effect_on_wave([1e200], 1.0) fails :not_finite
+}
