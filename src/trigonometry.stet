@@ -85,10 +85,10 @@ fn exp_i(angle: Integer, scale: Size) -> Fixed {
   var real = integers.zero, imaginary = integers.zero
   var term = integers.one.shl(scale), degree = 0
   while not term.is_zero() {
-    signed = if degree % 4 < 2 { term } else { term.neg() }
-    if degree % 2 == 0 { real = real.add(signed) } else { imaginary = imaginary.add(signed) }
+    if degree % 2 == 0 { real = real.add(term) } else { imaginary = imaginary.add(term) }
     degree += 1
     term = quotient(term.mul(angle).shr(scale), Integer.from_int(degree))
+    if degree % 2 == 0 { term = term.neg() }  // Every second factor of i makes a -1.
   }
 
   Fixed { real, imaginary }

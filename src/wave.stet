@@ -62,9 +62,9 @@ fn Stencil.ideal_factor(self, k: [Fraction], h: Fraction) -> Complex fails Probl
 
   var real = Fraction(0), imaginary = Fraction(0)
   for partial in leading.derivative.partials() {
-    var product = partial.coefficient.mul(power_of(h, leading.h_power))
+    sign = Fraction(if partial.order() % 4 < 2 { 1 } else { -1 })
+    var product = sign.mul(partial.coefficient).mul(power_of(h, leading.h_power))
     for axis, order in partial.orders { product = product.mul(power_of(k[axis], order)) }
-    if partial.order() % 4 >= 2 { product = product.neg() }
     if partial.order() % 2 == 0 {
       real = real.add(product)
     } else {
