@@ -12,3 +12,16 @@
 4. A stencil that I ask for approximates my derivative, from my offsets, at least as accurately as I wanted. I'm refused if no such stencil exists, and only then.
 5. An edge version never reads outside my grid, and approximates the same derivative at least as accurately.
 6. The effect on a wave that I'm told is what applying the stencil does to that wave.
+
+## Other rules
+- Accuracy is measured at the offset 0. A shifted central difference approximates the same derivative, but only to first order.
+- A stencil that reads only its own point is exact, and has no error term or order of accuracy.
+- The zero stencil has no analysis, and a request for the zero derivative is refused.
+- A repeated offset adds its weights in a written stencil, and counts once in a request.
+- If several stencils are equally accurate on the offsets, the answer is the one that's exact on further monomials, lowest degree and earliest axis first. A 3 by 3 square gives the five-point Laplacian.
+- A stencil that already fits its room is its own one-sided version. Otherwise that version may reach further inward than the original does.
+- A one-sided version keeps the derivative and the order of accuracy, but not the error terms, even those that were put there on purpose, such as added damping.
+- `apply` keeps each point's coordinates, and gives a value wherever all the samples exist, even outside the grid for a shifted stencil. A grid that's too small gives an empty one.
+- The spacing has to be positive. Samples that are NaN or infinite spread as they do in any float arithmetic.
+- A wave's factor keeps a float's precision however long the wave is.
+- Offsets, orders and powers of h are Ints, and a result that would overflow one is refused. Only time and memory limit the size of anything else.
