@@ -58,9 +58,21 @@ test "the factor is what applying the stencil does" (drawn: Drawn, along_x: i8, 
 
 test "on a fine grid, the factor nears the ideal" (drawn: Drawn) {
   subject = drawn.stencil()
-  if subject.is_zero() { return }
+  if not subject.is_zero() { expect_near_ideal(subject) }
+}
 
+test "so it does where the ideal's terms cancel" {
+  expect_near_ideal(Stencil.identity(2).add(curvature().along(0, 2)))
+}
+
+fn expect_near_ideal(subject: Stencil) {
   effect = subject.effect_on_wave([1.0, pi], 1e-20)
+  if effect.ideal.abs() == 0.0 {
+    expect effect.factor.abs() < 1e-14 * F64(1e-20).powi(subject.analyze().h_power)
+    expect effect.amplitude_ratio() is none and effect.phase_error() is none
+    return
+  }
+
   expect is_close(effect.amplitude_ratio(), 1.0)
   expect effect.phase_error() is some(error) and error.abs() < 1e-14
 }
