@@ -16,6 +16,7 @@ pub fn Room.has(self, step: Int) -> Bool {
 // Returns a stencil that stays within the room on each axis, and approximates the same derivative
 // at least as accurately. It fails with `too_few_points` if there's no such stencil.
 pub fn Stencil.one_sided(self, rooms: [Room]) -> Stencil fails Problem {
+  claim if succeeds { result.fits(rooms) }
   claim if succeeds and @analyze() returns original and original.error is some(error) {
     result.is_accurate(original.derivative, original.h_power, error.order)
   }
@@ -26,6 +27,7 @@ pub fn Stencil.one_sided(self, rooms: [Room]) -> Stencil fails Problem {
   analysis = @analyze()
   accuracy = analysis.accuracy() else panic("an exact stencil reads only its center, so it fits")
   folded = @folded_into(rooms, analysis.h_power + accuracy)
+  if not folded.fits(rooms) { panic("extrapolation reads only inside the room") }
   folded.check_accuracy(analysis.derivative, analysis.h_power, accuracy)
   folded
 }
