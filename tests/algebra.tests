@@ -1,5 +1,7 @@
 import stencil { Stencil, Term }
-import ./helpers { Drawn, Near, backward, curvature, forward, laplacian, slope }
+import ./helpers {
+  Drawn, Near, Point, backward, curvature, cut, forward, laplacian, most_dimensions, slope,
+}
 
 test "familiar stencils are built from the one-sided differences" {
   expect forward().compose(backward()) == curvature()
@@ -28,12 +30,13 @@ test "weights stay exact far beyond 64 bits" {
     == "12611418068195524166851562157/158456325028528675187087900672"
 }
 
-test "each operation can be undone exactly" (first: Drawn, second: Drawn, x: Near, y: Near) {
-  (a, b) = (first.stencil(), second.stencil())
+test "each operation can be undone exactly" (first: Drawn, second: Drawn, to: Point, power: Near) {
+  dimensions = each(1..=most_dimensions)
+  (a, b, distance) = (first.stencil(dimensions), second.stencil(dimensions), cut(to, dimensions))
   expect a.add(b).sub(b) == a
   expect a.scale("-7/11").scale("-11/7") == a
-  expect a.shift([x, y]).shift([-x, -y]) == a
-  expect a.over_h(x).over_h(-x) == a
+  expect a.shift(distance).shift(distance.map(step => -step)) == a
+  expect a.over_h(power).over_h(-power) == a
 }
 
 test "dimensions have to agree" {

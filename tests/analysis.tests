@@ -1,5 +1,5 @@
 import stencil { Derivative, Stencil }
-import ./helpers { Drawn, backward, curvature, forward, laplacian, slope }
+import ./helpers { Drawn, backward, curvature, forward, laplacian, most_dimensions, slope }
 import ./model
 
 test "familiar stencils have their textbook errors" {
@@ -49,7 +49,7 @@ test "many dimensions are analyzed" {
 }
 
 test "the report is the first two nonzero terms of the plain series" (drawn: Drawn) {
-  subject = drawn.stencil()
+  subject = drawn.stencil(each(1..=most_dimensions))
   if subject.is_zero() { return }
 
   analysis = subject.analyze()

@@ -1,5 +1,5 @@
 import stencil { Derivative, Room, Shortfall, Stencil, box }
-import ./helpers { Drawn, Few, curvature, laplacian, slope }
+import ./helpers { Drawn, curvature, laplacian, most_dimensions, slope }
 import ./model
 
 const first_point = Room { before: 0 }
@@ -52,18 +52,21 @@ type Side = Int where 0 <= it <= 4
 
 test "an edge version stays inside and keeps the series, or else none could" (
   drawn: Drawn,
-  left: Few,
-  right: Side,
-  below: Side,
-  above: Few,
+  before: [Side; most_dimensions],
+  after: [Side; most_dimensions],
 ) {
-  subject = drawn.stencil()
+  dimensions = each(1..=most_dimensions)
+  subject = drawn.stencil(dimensions)
   if subject.is_zero() { return }
 
   analysis = subject.analyze()
   accuracy = analysis.accuracy() else return
-  inside = box([-left, -below], [right, above])
-  rooms = [Room { before: left, after: right }, Room { before: below, after: above }]
+  rooms = List.filled_by(dimensions, axis => Room { before: before[axis], after: after[axis] })
+  inside = box(
+    List.filled_by(dimensions, axis => -before[axis]),
+    List.filled_by(dimensions, axis => Int(after[axis])),
+  )
+
   folded = subject.one_sided(rooms) catch :too_few_points(_) {
     expect Stencil.approximating(analysis.derivative, inside, accuracy) fails :too_few_points(_)
     return

@@ -1,5 +1,5 @@
 import stencil { Fraction, Grid, Room, Stencil, box }
-import ./helpers { Drawn, curvature, forward, laplacian, noise, slope }
+import ./helpers { Drawn, curvature, extent, forward, laplacian, most_dimensions, noise, slope }
 import ./model
 
 type Side = Int where 0 <= it <= 12
@@ -22,12 +22,12 @@ test "applying gives the plain sum, wherever its samples exist" (
   height: Side,
   seed: u64,
 ) {
-  subject = drawn.stencil()
+  subject = drawn.stencil(2)
   if subject.is_zero() { return }
 
   grid = noise([width, height], seed)
   (applied, terms) = (subject.apply(grid, "2/3"), subject.terms())
-  for point in box([-3, -3], [width + 4, height + 4]) {
+  for point in box([-3, -3], [width + 6, height + 6]) {
     expect applied.get(point) == model.value_at(terms, grid, point)
   }
 }
@@ -48,7 +48,7 @@ test "applying a composed stencil equals applying its parts in turn" (
   width: Side,
   seed: u64,
 ) {
-  (outer, inner) = (first.stencil(), second.stencil())
+  (outer, inner) = (first.stencil(2), second.stencil(2))
   grid = noise([14 - width, 14], seed)
   at_once = outer.compose(inner).apply(grid, "2/3")
   in_turn = outer.apply(inner.apply(grid, "2/3"), "2/3")
@@ -72,7 +72,7 @@ test "with edges, each point gets the version for its own room" (
   width: Side,
   seed: u64,
 ) {
-  subject = drawn.stencil()
+  subject = drawn.stencil(2)
   grid = Stencil.identity(2).shift([3, -1]).apply(noise([width, 7], seed), "1")
   points = box([-3, 1], [width - 4, 7])
   applied = subject.apply_with_edges(grid, "2/3") catch :too_few_points(_) {

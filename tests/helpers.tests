@@ -12,23 +12,51 @@ pub fn laplacian() -> Stencil { curvature().along(0, 2).add(curvature().along(1,
 pub type Near = Int where -2 <= it <= 2
 pub type Few = Int where 0 <= it <= 2
 
-// Random weights would seldom cancel, so each piece is a point that's been differenced a few times.
-pub data Piece { x: Near, y: Near, thirds: Near, along_x: Few, along_y: Few, over_h: Few }
+// A generated test runs each of its inputs in every number of dimensions up to this one.
+pub const most_dimensions = 4
 
-// Describes a stencil of two dimensions.
+pub type Axis = Int where 0 <= it < most_dimensions
+
+// In fewer dimensions, the last coordinates go unused.
+pub type Point = [Near; most_dimensions]
+
+// Random weights would seldom cancel, so each piece is a point that's been differenced a few times.
+pub data Piece { offset: Point, thirds: Near, differences: [Axis?; 4], over_h: Few }
+
+// Describes a stencil, for any number of dimensions.
 pub data Drawn { pieces: [Piece?; 3] }
 
-pub fn Drawn.stencil(self) -> Stencil {
-  var sum = Stencil.zero(2)
+pub fn Drawn.stencil(self, dimensions: Int) -> Stencil {
+  var sum = Stencil.zero(dimensions)
   for slot in @pieces {
     piece = slot else continue
-    var next = Stencil.of([([piece.x, piece.y], Fraction(piece.thirds, 3))]).over_h(piece.over_h)
-    for _ in 0..piece.along_x { next = next.sub(next.shift([-1, 0])) }
-    for _ in 0..piece.along_y { next = next.sub(next.shift([0, -1])) }
-    sum = sum.add(next)
+    var next = Stencil.of([(cut(piece.offset, dimensions), Fraction(piece.thirds, 3))])
+    for difference in piece.differences {
+      along = (difference else continue) % dimensions
+      next = next.sub(next.shift(List.filled_by(dimensions, axis => -Int(axis == along))))
+    }
+
+    sum = sum.add(next.over_h(piece.over_h))
   }
 
   sum
+}
+
+pub fn cut(point: Point, dimensions: Int) -> List<Int> {
+  List.filled_by(dimensions, axis => Int(point[axis]))
+}
+
+// Returns the lowest and the highest offset along each axis.
+pub fn extent(subject: Stencil) -> (List<Int>, List<Int>) {
+  terms = subject.terms()
+  steps = List.filled_by(subject.dimensions(), axis => terms.map(term => term.offset[axis]))
+  (steps.map(along => along.min() else 0), steps.map(along => along.max() else 0))
+}
+
+// Returns the shape of a grid in which the stencil fits at this many points along each axis.
+pub fn shape_for(subject: Stencil, fits: [Int]) -> List<Int> {
+  (low, high) = extent(subject)
+  List.filled_by(low.size, axis => high[axis] - low[axis] + fits[axis])
 }
 
 pub fn noise(shape: [Int], seed: u64) -> Grid<Fraction> {

@@ -1,31 +1,44 @@
-// A slow, plain version of Taylor's theorem in two dimensions. It shares only Fraction with the
-// code.
+// A slow, plain version of Taylor's theorem, in any number of dimensions. It shares only Fraction
+// with the code.
 
 import stencil { Fraction, Grid, Partial, Term }
 
-// Returns step^order / order!.
-pub fn taylor_factor(step: Int, order: Int) -> Fraction {
+// Returns the product of step^order / order! over the axes.
+pub fn taylor_factor(offset: [Int], orders: [Int]) -> Fraction {
   var factor = Fraction(1)
-  for n in 1..=order { factor = factor.mul(Fraction(step, n)) }
+  for axis, order in orders {
+    for n in 1..=order { factor = factor.mul(Fraction(offset[axis], n)) }
+  }
+
   factor
+}
+
+// Returns every way to share a degree among the axes. Those that favor earlier axes come first.
+pub fn orders_of_degree(dimensions: Int, degree: Int) -> List<List<Int>> {
+  if dimensions == 0 {
+    return if degree == 0 { [[]] } else { [] }
+  }
+
+  var all = List<List<Int>>()
+  for first in reverse 0..=degree {
+    for rest in orders_of_degree(dimensions - 1, degree - first) { all.push([first] + rest) }
+  }
+
+  all
 }
 
 // Returns what multiplies h^h_power in the series of the terms.
 pub fn series_term(terms: [Term], h_power: Int) -> List<Partial> {
   var partials = List<Partial>()
   for over_h in Set.of(terms.map(term => term.over_h)).keys().sorted() {
-    order = h_power + over_h
-    for along_y in 0..=order {
-      along_x = order - along_y
+    layer = terms.filter(term => term.over_h == over_h)
+    for orders in orders_of_degree(layer[0].offset.size, h_power + over_h) {
       var coefficient = Fraction(0)
-      for term in terms.filter(term => term.over_h == over_h) {
-        factor = taylor_factor(term.offset[0], along_x).mul(taylor_factor(term.offset[1], along_y))
-        coefficient = coefficient.add(term.weight.mul(factor))
+      for term in layer {
+        coefficient = coefficient.add(term.weight.mul(taylor_factor(term.offset, orders)))
       }
 
-      if not coefficient.is_zero() {
-        partials.push(Partial { orders: [along_x, along_y], coefficient })
-      }
+      if not coefficient.is_zero() { partials.push(Partial { orders, coefficient }) }
     }
   }
 
@@ -38,8 +51,7 @@ pub fn is_possible(x: Int, y: Int, points: [List<Int>], accuracy: Int) -> Bool {
   var rows = List<List<Fraction>>()
   for along_x in 0..x + y + accuracy {
     for along_y in 0..x + y + accuracy - along_x {
-      left =
-        points.map(point => taylor_factor(point[0], along_x).mul(taylor_factor(point[1], along_y)))
+      left = points.map(point => taylor_factor(point, [along_x, along_y]))
       rows.push(left + [Fraction(Int(along_x == x and along_y == y))])
     }
   }

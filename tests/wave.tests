@@ -1,6 +1,8 @@
 import math { pi }
 import stencil { Complex, Grid, Stencil }
-import ./helpers { Drawn, backward, curvature, forward, laplacian, slope }
+import ./helpers {
+  Drawn, backward, curvature, extent, forward, laplacian, most_dimensions, shape_for, slope,
+}
 
 fn is_close(found: F64?, expected: F64) -> Bool {
   found is some(value) and (value - expected).abs() <= 1e-14 * expected.abs()
@@ -43,21 +45,31 @@ test "a wave that the derivative removes has nothing to compare with" {
   expect effect.amplitude_ratio() is none and effect.phase_error() is none
 }
 
-test "the factor is what applying the stencil does" (drawn: Drawn, along_x: i8, along_y: i8) {
-  subject = drawn.stencil()
-  k = [F64(along_x) / 8.0, F64(along_y) / 8.0]
+test "the factor is what applying the stencil does" (drawn: Drawn, eighths: [i8; most_dimensions]) {
+  dimensions = each(1..=most_dimensions)
+  subject = drawn.stencil(dimensions)
+  k = List.filled_by(dimensions, axis => F64(eighths[axis]) / 8.0)
   factor = subject.effect_on_wave(k, 0.5).factor
 
-  wave = Grid.sampled([9, 9], point => (0.5 * (k[0] * F64(point[0]) + k[1] * F64(point[1]))).cos())
+  wave = Grid.sampled(shape_for(subject, [3, 1, 1, 1]), point => phase(k, point).cos())
   applied = subject.apply(wave, 0.5)
-  for x in 4..=6 {
-    expected = factor.abs() * (0.5 * (k[0] * F64(x) + k[1] * 5.0) + factor.angle()).cos()
-    expect applied.get([x, 5]) is some(value) and (value - expected).abs() < 1e-11
+  var point = extent(subject).0.map(step => -step)
+  for _ in 0..3 {
+    expected = factor.abs() * (phase(k, point) + factor.angle()).cos()
+    expect applied.get(point) is some(value) and (value - expected).abs() < 1e-11
+    point[0] += 1
   }
 }
 
+// The spacing is 0.5.
+fn phase(k: [F64], point: [Int]) -> F64 {
+  var sum = 0.0
+  for axis, coordinate in point { sum += 0.5 * k[axis] * F64(coordinate) }
+  sum
+}
+
 test "on a fine grid, the factor nears the ideal" (drawn: Drawn) {
-  subject = drawn.stencil()
+  subject = drawn.stencil(each(1..=most_dimensions))
   if not subject.is_zero() { expect_near_ideal(subject) }
 }
 
@@ -66,7 +78,8 @@ test "so it does where the ideal's terms cancel" {
 }
 
 fn expect_near_ideal(subject: Stencil) {
-  effect = subject.effect_on_wave([1.0, pi], 1e-20)
+  k = [1.0, pi, -0.3, 7.0]
+  effect = subject.effect_on_wave(k[..subject.dimensions()], 1e-20)
   if effect.ideal.abs() == 0.0 {
     expect effect.factor.abs() < 1e-14 * F64(1e-20).powi(subject.analyze().h_power)
     expect effect.amplitude_ratio() is none and effect.phase_error() is none
