@@ -1,8 +1,14 @@
 import stencil { Fraction, Grid, Room, Stencil, box }
-import ./helpers { Drawn, curvature, extent, forward, laplacian, most_dimensions, noise, slope }
+import ./helpers {
+  Axis, Drawn, Piece, Point, backward, curvature, cut, extent, forward, laplacian, most_dimensions,
+  noise, shape_for, slope,
+}
 import ./model
 
 type Side = Int where 0 <= it <= 12
+
+// A roomy grid would be slow in many dimensions, so there a stencil fits only a few times.
+type Fits = Int where 1 <= it <= 3
 
 test "points keep their coordinates" {
   cubes = Grid.sampled([5], point => Fraction(point[0].pow(3), 8))
@@ -23,13 +29,32 @@ test "applying gives the plain sum, wherever its samples exist" (
   seed: u64,
 ) {
   subject = drawn.stencil(2)
-  if subject.is_zero() { return }
+  if not subject.is_zero() { expect_plain_sums(subject, noise([width, height], seed)) }
+}
 
-  grid = noise([width, height], seed)
+test "so it does in any number of dimensions, and only there" (
+  drawn: Drawn,
+  fits: [Fits; most_dimensions],
+  seed: u64,
+) {
+  subject = drawn.stencil(each(1..=most_dimensions))
+  shape = shape_for(subject, fits.map(count => Int(count)))
+  if not subject.is_zero() { expect_plain_sums(subject, noise(shape, seed)) }
+}
+
+// Tries each point at which the stencil fits, and one more on every side.
+fn expect_plain_sums(subject: Stencil, grid: Grid<Fraction>) {
   (applied, terms) = (subject.apply(grid, "2/3"), subject.terms())
-  for point in box([-3, -3], [width + 6, height + 6]) {
-    expect applied.get(point) == model.value_at(terms, grid, point)
+  (low, high) = extent(subject)
+  last = List.filled_by(low.size, axis => max(grid.shape()[axis] - high[axis], -low[axis]))
+  var found = 0
+  for point in box(low.map(step => -step - 1), last) {
+    expected = model.value_at(terms, grid, point)
+    expect applied.get(point) == expected
+    if expected is not none { found += 1 }
   }
+
+  expect applied.values.size == found
 }
 
 test "so it does in four dimensions" {
@@ -48,8 +73,17 @@ test "applying a composed stencil equals applying its parts in turn" (
   width: Side,
   seed: u64,
 ) {
-  (outer, inner) = (first.stencil(2), second.stencil(2))
-  grid = noise([14 - width, 14], seed)
+  expect_same_in_turn(first.stencil(2), second.stencil(2), noise([14 - width, 14], seed))
+}
+
+test "so does applying one in any number of dimensions" (first: Drawn, second: Drawn, seed: u64) {
+  dimensions = each(1..=most_dimensions)
+  (outer, inner) = (first.stencil(dimensions), second.stencil(dimensions))
+  shape = shape_for(inner, shape_for(outer, [2, 1, 2, 1]))
+  expect_same_in_turn(outer, inner, noise(shape, seed))
+}
+
+fn expect_same_in_turn(outer: Stencil, inner: Stencil, grid: Grid<Fraction>) {
   at_once = outer.compose(inner).apply(grid, "2/3")
   in_turn = outer.apply(inner.apply(grid, "2/3"), "2/3")
 
@@ -72,26 +106,64 @@ test "with edges, each point gets the version for its own room" (
   width: Side,
   seed: u64,
 ) {
-  subject = drawn.stencil(2)
   grid = Stencil.identity(2).shift([3, -1]).apply(noise([width, 7], seed), "1")
-  points = box([-3, 1], [width - 4, 7])
+  expect_own_versions(drawn.stencil(2), grid)
+}
+
+// A stencil that's wide on every axis would need thousands of versions, so this one is a single
+// piece, which is differenced along up to four axes and is off center along only one.
+test "so does each point in any number of dimensions" (
+  piece: Piece,
+  off_center: Axis,
+  start: Point,
+  seed: u64,
+) {
+  dimensions = each(1..=most_dimensions)
+  var offset: Point = [0; most_dimensions]
+  offset[off_center] = piece.offset[off_center]
+  subject = Drawn { pieces: [Piece { ..piece, offset }, none, none] }.stencil(dimensions)
+  grid = noise(shape_for(subject, [3, 2, 2, 3]), seed)
+  expect_own_versions(
+    subject,
+    Stencil.identity(dimensions).shift(cut(start, dimensions)).apply(grid, "1"),
+  )
+}
+
+fn expect_own_versions(subject: Stencil, grid: Grid<Fraction>) {
+  first = grid.first()
+  last = List.filled_by(first.size, axis => first[axis] + grid.shape()[axis] - 1)
+  points = box(first, last)
   applied = subject.apply_with_edges(grid, "2/3") catch :too_few_points(_) {
-    expect points.map(point => subject.one_sided(rooms_at(point, width))) fails :too_few_points(_)
+    expect points.map(
+      point => subject.one_sided(rooms_at(point, first, last))
+    ) fails :too_few_points(_)
     return
   }
 
   expect applied.first() == grid.first() and applied.shape() == grid.shape()
   for point in points {
     expect applied.get(point)
-      == model.value_at(subject.one_sided(rooms_at(point, width)).terms(), grid, point)
+      == model.value_at(subject.one_sided(rooms_at(point, first, last)).terms(), grid, point)
   }
 }
 
-fn rooms_at(point: [Int], width: Int) -> List<Room> {
-  [
-    Room { before: point[0] + 3, after: width - 4 - point[0] },
-    Room { before: point[1] - 1, after: 7 - point[1] },
-  ]
+fn rooms_at(point: [Int], first: [Int], last: [Int]) -> List<Room> {
+  List.filled_by(point.size, axis => Room {
+    before: point[axis] - first[axis],
+    after: last[axis] - point[axis],
+  })
+}
+
+test "with edges, each of five axes gets versions for its own reach" {
+  rises = [forward(), backward(), slope(), forward().shift([1]), backward().shift([-1])]
+  var sum = Stencil.zero(5)
+  for axis, rise in rises { sum = sum.add(rise.along(axis, 5)) }
+
+  // This is linear along each axis, so every version gives its exact divergence.
+  shape: List<Int> = [2, 3, 3, 4, 4]
+  grid = Grid.sampled(shape, at => Fraction(at[0] * at[4] + 2 * at[1] * at[3] + 3 * at[2]))
+  expect sum.apply_with_edges(grid, "1")
+    == Grid.sampled(shape, at => Fraction(at[0] + at[4] + 2 * (at[1] + at[3]) + 3))
 }
 
 test "with edges, a grid that's too small is refused, unless it's empty" {
