@@ -1,5 +1,7 @@
-import stencil { Derivative, Shortfall, Stencil, box }
-import ./helpers { Few, Near, curvature, laplacian, slope }
+import stencil { Derivative, Fraction, Shortfall, Stencil, box }
+import ./helpers {
+  Axis, Drawn, Few, Near, Point, curvature, cut, laplacian, most_dimensions, slope,
+}
 import ./model
 
 fn weights(order: Int, low: Int, high: Int) -> Text {
@@ -84,7 +86,11 @@ test "a request is refused exactly when no weights could meet it" (
   drawn: [(Near, Near)],
   extra: Few,
 ) {
-  expect_as_modeled(x, y, drawn.map(point => [point.0, point.1].list()), extra + 1)
+  expect_as_modeled(
+    Derivative.partial([x, y]),
+    drawn.map(point => [point.0, point.1].list()),
+    extra + 1,
+  )
 }
 
 test "so is a request on each subset of a small square" {
@@ -92,21 +98,74 @@ test "so is a request on each subset of a small square" {
   (x, y, accuracy) = each((1, 0, 2), (1, 1, 1), (0, 2, 2))
   for mask in 0..1 << square.size {
     subset = square.filter(point => ((mask >> (3 * point[0] + point[1] + 4)) & 1) == 1)
-    expect_as_modeled(x, y, subset, accuracy)
+    expect_as_modeled(Derivative.partial([x, y]), subset, accuracy)
   }
 }
 
-fn expect_as_modeled(x: Int, y: Int, offsets: [List<Int>], accuracy: Int) {
-  derivative = Derivative.partial([x, y])
-  if not model.is_possible(x, y, offsets, accuracy) {
-    expect Stencil.approximating(derivative, offsets, accuracy) fails :too_few_points(_)
+// A multiple of a partial derivative, with an axis for each time that it differentiates.
+data Summand { thirds: Near, axes: [Axis?; 3] }
+
+test "so is a request for a sum, in any number of dimensions" (
+  summands: [Summand; 3],
+  drawn: [Point],
+  extra: Few,
+) {
+  dimensions = each(1..=most_dimensions)
+  var sum = Derivative.laplacian(dimensions).scale("0")
+  for summand in summands {
+    var orders = List.filled(dimensions, 0)
+    for axis in summand.axes { orders[(axis else continue) % dimensions] += 1 }
+    sum = sum.add(Derivative.partial(orders).scale(Fraction(summand.thirds, 3)))
+  }
+
+  if sum.partials().is_empty() { return }
+  expect_as_modeled(sum, drawn.map(point => cut(point, dimensions)), extra + 1)
+}
+
+// In many dimensions, random offsets are nearly always too few. These are always enough for some
+// accuracy, unless one is left out.
+test "so is a request on about the offsets of a stencil that would do" (
+  drawn: Drawn,
+  added: [Point?; 3],
+  left_out: u8?,
+  extra: Few,
+) {
+  dimensions = each(1..=most_dimensions)
+  known = drawn.stencil(dimensions)
+  if known.is_zero() { return }
+
+  var offsets = known.terms().map(term => term.offset)
+  if left_out is some(at) { offsets.remove(Int(at) % offsets.size) }
+  for point in added { offsets.push(cut(point else continue, dimensions)) }
+  expect_as_modeled(known.analyze().derivative, offsets, extra + 1)
+}
+
+fn expect_as_modeled(derivative: Derivative, offsets: [List<Int>], wanted: Int) {
+  partials = derivative.partials()
+  if not model.is_possible(partials, offsets, wanted) {
+    var best: Int? = none
+    for accuracy in 1..wanted {
+      if model.is_possible(partials, offsets, accuracy) { best = accuracy }
+    }
+
+    expect Stencil.approximating(derivative, offsets, wanted) fails :too_few_points(shortfall)
+      and shortfall == Shortfall { wanted, best }
     return
   }
 
-  terms = Stencil.approximating(derivative, offsets, accuracy).terms()
+  found = Stencil.approximating(derivative, offsets, wanted)
+  terms = found.terms()
   expect terms.all(term => offsets.has(term.offset))
-  for h_power in -x - y..accuracy {
-    expect model.series_term(terms, h_power)
-      == if h_power == 0 { derivative.partials() } else { [] }
+
+  // The answer has the accuracy that it reports, and the offsets allow no more.
+  reached = found.analyze().accuracy()
+  if reached is some(accuracy) {
+    expect accuracy >= wanted and not model.is_possible(partials, offsets, accuracy + 1)
+  } else {
+    expect terms.all(term => term.offset.all(step => step == 0))
+  }
+
+  for h_power in -partials[partials.size - 1].order()..(reached else wanted) {
+    expect model.series_term(terms, h_power) == if h_power == 0 { partials } else { [] }
   }
 }

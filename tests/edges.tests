@@ -67,8 +67,14 @@ test "an edge version stays inside and keeps the series, or else none could" (
     List.filled_by(dimensions, axis => Int(after[axis])),
   )
 
-  folded = subject.one_sided(rooms) catch :too_few_points(_) {
-    expect Stencil.approximating(analysis.derivative, inside, accuracy) fails :too_few_points(_)
+  folded = subject.one_sided(rooms) catch :too_few_points(shortfall) {
+    // Accuracy is about polynomials of a lower degree than this, so more points than this along an
+    // axis can't help. They would only make the request slow.
+    useful =
+      (analysis.derivative.partials().map(partial => partial.order()).max() else 0) + accuracy
+    enough = inside.filter(point => every axis, step in point { step + before[axis] < useful })
+    expect Stencil.approximating(analysis.derivative, enough, accuracy) fails :too_few_points(same)
+      and same == shortfall
     return
   }
 

@@ -45,20 +45,34 @@ pub fn series_term(terms: [Term], h_power: Int) -> List<Partial> {
   partials
 }
 
-// Whether any weights on these points give Dx^x Dy^y with this accuracy. It writes out every Taylor
-// condition, and looks for a contradiction by Gaussian elimination.
-pub fn is_possible(x: Int, y: Int, points: [List<Int>], accuracy: Int) -> Bool {
-  var rows = List<List<Fraction>>()
-  for along_x in 0..x + y + accuracy {
-    for along_y in 0..x + y + accuracy - along_x {
-      left = points.map(point => taylor_factor(point, [along_x, along_y]))
-      rows.push(left + [Fraction(Int(along_x == x and along_y == y))])
+// Whether any weights on these points give the sum of the partials with this accuracy. Each order
+// of derivative has its own power of h, and so its own weights.
+pub fn is_possible(partials: [Partial], points: [List<Int>], accuracy: Int) -> Bool {
+  partials.group_by(partial => partial.orders.sum()).all((order, same_order) => {
+    var rows = List<List<Fraction>>()
+    for degree in 0..order + accuracy {
+      for orders in orders_of_degree(same_order[0].orders.size, degree) {
+        rows.push(condition(same_order, points, orders))
+      }
     }
-  }
 
+    can_all_hold(rows, points.size)
+  })
+}
+
+// The equation that gives one derivative of the series its wanted coefficient. It has an entry for
+// each point's weight, and then the right side.
+fn condition(wanted: [Partial], points: [List<Int>], orders: [Int]) -> List<Fraction> {
+  right_side = wanted.first_where(partial => partial.orders == orders)?.coefficient else "0"
+  points.map(point => taylor_factor(point, orders)) + [right_side]
+}
+
+// Looks for a contradiction by Gaussian elimination.
+fn can_all_hold(take equations: List<List<Fraction>>, unknowns: Int) -> Bool {
+  var rows = equations
   while rows.pop() is some(row) {
     column = row.find_where(entry => not entry.is_zero()) else continue
-    if column == points.size { return false }
+    if column == unknowns { return false }
 
     for edit other in rows {
       ratio = other[column].div(row[column]) else panic("that entry isn't zero")
