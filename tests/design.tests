@@ -39,6 +39,14 @@ test "derivatives of different orders can be asked for together" {
     == slope().scale("-2/3").add(curvature().scale("0.1"))
 }
 
+test "a tie goes to the stencil that's exact along the earliest axis" {
+  // Any weights that add up to 1 have accuracy 1. They can be exact on x or on y, but not on both.
+  expect Stencil.approximating(Derivative.partial([0, 0]), [[1, 0], [0, 1]], 1)
+    == Stencil.of([([0, 1], "1")])
+  expect Stencil.approximating(Derivative.partial([0, 0, 0]), [[0, 0, 1], [0, 1, 0], [1, 0, 0]], 1)
+    == Stencil.of([([0, 0, 1], "1")])
+}
+
 test "too few points are refused, with the accuracy that they do allow" {
   second = Derivative.partial([2])
   expect Stencil.approximating(second, [[-1], [0], [1]], 2) == curvature()
@@ -156,6 +164,7 @@ fn expect_as_modeled(derivative: Derivative, offsets: [List<Int>], wanted: Int) 
   found = Stencil.approximating(derivative, offsets, wanted)
   terms = found.terms()
   expect terms.all(term => offsets.has(term.offset))
+  expect terms == model.preferred_terms(partials, Set.of(offsets).keys().sorted())
 
   // The answer has the accuracy that it reports, and the offsets allow no more.
   reached = found.analyze().accuracy()

@@ -60,6 +60,34 @@ pub fn is_possible(partials: [Partial], points: [List<Int>], accuracy: Int) -> B
   })
 }
 
+// Returns the terms that NOTES.md says a request gets. It goes through every monomial in turn, and
+// makes the weights exact on it unless the earlier ones have settled what they give there.
+pub fn preferred_terms(partials: [Partial], points: [List<Int>]) -> List<Term> {
+  var terms = List<Term>()
+  for order, same_order in partials.group_by(partial => partial.orders.sum()) {
+    // Each row is kept under the point whose weight it ends up giving.
+    var rows = Map<Int, List<Fraction>>(), degree = 0
+    while rows.size < points.size {
+      for orders in orders_of_degree(points[0].size, degree) {
+        var row = condition(same_order, points, orders)
+        for column, earlier in rows { clear(edit row, column, earlier) }
+        column = row[..points.size].find_where(entry => not entry.is_zero()) else continue
+        for earlier in rows.keys() { clear(edit rows[earlier], column, row) }
+        rows[column] = row
+      }
+
+      degree += 1
+    }
+
+    for at, offset in points {
+      weight = rows[at][points.size].div(rows[at][at]) else panic("that entry isn't zero")
+      if not weight.is_zero() { terms.push(Term { offset, weight, over_h: order }) }
+    }
+  }
+
+  terms
+}
+
 // The equation that gives one derivative of the series its wanted coefficient. It has an entry for
 // each point's weight, and then the right side.
 fn condition(wanted: [Partial], points: [List<Int>], orders: [Int]) -> List<Fraction> {
@@ -74,13 +102,17 @@ fn can_all_hold(take equations: List<List<Fraction>>, unknowns: Int) -> Bool {
     column = row.find_where(entry => not entry.is_zero()) else continue
     if column == unknowns { return false }
 
-    for edit other in rows {
-      ratio = other[column].div(row[column]) else panic("that entry isn't zero")
-      for at, entry in row { other[at] = other[at].sub(entry.mul(ratio)) }
-    }
+    for edit other in rows { clear(edit other, column, row) }
   }
 
   true
+}
+
+// Subtracts the multiple of `other` that leaves a zero in the column.
+fn clear(edit row: List<Fraction>, column: Int, other: [Fraction]) {
+  ratio = row[column].div(other[column]) else panic("that entry isn't zero")
+  if ratio.is_zero() { return }
+  for at, entry in other { row[at] = row[at].sub(entry.mul(ratio)) }
 }
 
 // Returns what the terms give at a point when h is 2/3, or none if a sample is missing.
