@@ -12,9 +12,10 @@ import big { Integer }
 import ./src/fraction
 import ./src/integers
 import ./src/notation
-import ./src/polynomial { Monomial, Polynomial, Samples, sum_in_turn, weighted_sum }
+import ./src/polynomial { Monomial, Polynomial, Samples, sample, sum_in_turn, weighted_sum }
 import ./src/problem { check_dimensions }
 import ./src/interpolation
+import ./src/ratio { total }
 import ./src/scalar
 import ./src/region { Region, Span }
 import ./src/taylor
@@ -36,6 +37,16 @@ pub data Term { offset: List<Int>, weight: Fraction, over_h: Int = 0 }
 
 // Makes a stencil from offsets and their weights. The weights of a repeated offset add up.
 pub fn Stencil.of(weights: [(List<Int>, Fraction)]) -> Stencil fails Problem {
+  claim succeeds
+    == (weights.size > 0
+      and every (offset, _) in weights { offset.size == weights[0].0.size and offset.size > 0 })
+  claim if succeeds { result.dimensions() == weights[0].0.size }
+  claim if succeeds {
+    every samples: Samples {
+      result.value(samples).is_same(value_of_weights(weights, samples))
+    }
+  }
+
   (first, _) = weights.first() else fail :no_dimensions
   dimensions = Dimensions.of(first.size) else fail :no_dimensions
   for (offset, _) in weights { check_dimensions(dimensions, offset.size) }
@@ -48,14 +59,29 @@ pub fn Stencil.line(first: Int, weights: [Fraction]) -> Stencil fails Problem {
   from_terms(1, terms).shift([first])
 }
 
-pub fn Stencil.zero(dimensions: Dimensions) -> Stencil { from_terms(dimensions, []) }
+pub fn Stencil.zero(dimensions: Dimensions) -> Stencil {
+  claim result.dimensions() == dimensions
+  claim every samples: Samples { result.top(samples) == 0 }
+
+  from_terms(dimensions, [])
+}
 
 // Returns the stencil that leaves every sample as it is.
 pub fn Stencil.identity(dimensions: Dimensions) -> Stencil {
+  claim result.dimensions() == dimensions
+  claim every samples: Samples {
+    result.gives(samples, sample(samples, [0] + origin(dimensions)), 1)
+  }
+
   from_terms(dimensions, [Term { offset: List.filled(dimensions, 0), weight: "1" }])
 }
 
 fn from_terms(dimensions: Dimensions, terms: [Term]) -> Stencil {
+  claim result.dimensions() == dimensions
+  claim every samples: Samples {
+    result.value(samples).is_same(value_of_terms(terms, samples))
+  }
+
   monomials =
     terms.map(term => Monomial { exponents: [term.over_h] + term.offset, coefficient: term.weight })
   Stencil { polynomial: Polynomial.of(dimensions + 1, monomials) }
@@ -66,6 +92,10 @@ pub fn Stencil.is_zero(self) -> Bool { @polynomial.is_zero() }
 
 // Returns the terms whose weights aren't zero, sorted by their power of 1/h and then by offset.
 pub fn Stencil.terms(self) -> List<Term> {
+  claim every samples: Samples { @value(samples).is_same(value_of_terms(result, samples)) }
+  claim every term in result { term.offset.size == @dimensions() and term.weight.top() != 0 }
+  claim every at in 1..result.size { result[at - 1].point() < result[at].point() }
+
   @polynomial.monomials().map(monomial => Term {
     offset: monomial.exponents[1..],
     weight: monomial.coefficient,
@@ -119,8 +149,8 @@ pub fn Stencil.shift(self, distance: [Int]) -> Stencil fails Problem {
 
 // Divides by h^power. A negative power multiplies.
 pub fn Stencil.over_h(self, power: Int) -> Stencil fails Problem {
-  origin = List.filled(@dimensions(), 0)
-  @compose(from_terms(@dimensions(), [Term { offset: origin, weight: "1", over_h: power }]))
+  center = List.filled(@dimensions(), 0)
+  @compose(from_terms(@dimensions(), [Term { offset: center, weight: "1", over_h: power }]))
 }
 
 // Lays a stencil of one dimension along an axis of a larger space. Axes are counted from 0.
@@ -154,6 +184,7 @@ fn layer_text(layer: [Term]) -> Text {
 
 // The rest is only for claims.
 pub type Sample = polynomial.Sample
+pub type Ratio = ratio.Ratio
 
 // On some samples, a stencil gives `top(samples) / bottom()`. Since the samples may be anything,
 // what holds at the origin holds at every point, and for every h.
@@ -172,3 +203,18 @@ pub spec fn Stencil.top_after(self, inner: Stencil, samples: Samples) -> Int {
 pub spec fn Stencil.gives(self, samples: Samples, top: Int, bottom: Int) -> Bool {
   @polynomial.gives(samples, top, bottom)
 }
+
+pub spec fn Stencil.value(self, samples: Samples) -> Ratio { @polynomial.value(samples) }
+
+// Each power of h has samples of its own, so a term's power is part of the point that it reads.
+pub spec fn Term.point(self) -> [Int] { [@over_h] + @offset }
+
+pub spec fn value_of_terms(terms: [Term], samples: Samples) -> Ratio {
+  total(terms.map(term => term.weight.value().times(sample(samples, term.point()))))
+}
+
+pub spec fn value_of_weights(weights: [(List<Int>, Fraction)], samples: Samples) -> Ratio {
+  total(weights.map(((offset, weight)) => weight.value().times(sample(samples, [0] + offset))))
+}
+
+pub spec fn origin(dimensions: Int) -> [Int] { range_list(0, dimensions).map(_ => 0) }

@@ -3,6 +3,7 @@
 import big { Integer, Nat }
 import type_parts { Nothing }
 import ./integers { divide_exactly, gcd }
+import ./ratio { Ratio }
 
 // A fraction is kept in lowest terms, so `==` compares values. Where a Fraction is expected, a
 // literal such as "-1/12", "3" or "0.25" is one, and a misspelled literal stops the build.
@@ -136,3 +137,5 @@ pub spec fn Fraction.bottom(self) -> Int { @denominator.value() }
 pub spec fn Fraction.is_ratio(self, top: Int, bottom: Int) -> Bool {
   @top() * bottom == top * @bottom()
 }
+
+pub spec fn Fraction.value(self) -> Ratio { Ratio { top: @top(), bottom: @bottom() } }

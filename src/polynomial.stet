@@ -2,10 +2,13 @@
 // negative. A stencil is such a polynomial in the steps along each axis, so composing two stencils
 // multiplies them.
 
+part proofs/polynomial
+
 import big { Integer }
 import ./fraction { Fraction }
 import ./integers { divide_exactly, gcd }
 import ./problem { Problem, check_dimensions }
+import ./ratio { Ratio, multiple_over, same_as_third, sum_over, total, total_over }
 
 // The numerator for each list of exponents.
 pub type Numerators = Map<List<Int>, Integer>
@@ -17,28 +20,90 @@ pub type Polynomial {
   pub readonly numerators: Numerators,
   pub readonly denominator: Integer,
 } where denominator.sign() > 0
+  claim is_sized(@numerators, @variables)
+  claim every _, numerator in @numerators { numerator.value() != 0 }
 
 pub data Monomial { exponents: List<Int>, coefficient: Fraction }
 
 // Monomials that have the same exponents are added up.
 pub fn Polynomial.of(variables: Size, monomials: [Monomial]) -> Polynomial {
   require monomials.all(monomial => monomial.exponents.size == variables)
+  claim result.variables == variables
+  claim every samples: Samples { result.value(samples).is_same(value_of(monomials, samples)) }
 
   denominator = fraction.common_denominator(monomials.map(monomial => monomial.coefficient))
   var numerators = Numerators()
-  for monomial in monomials {
-    add_to(edit numerators, monomial.exponents, monomial.coefficient.numerator_over(denominator))
+  for at, monomial in monomials {
+    invariant is_sized(numerators, variables)
+    invariant every samples: Samples {
+      value_of(monomials[..at], samples)
+        .is_ratio(weighted_sum(numerators, samples), denominator.value())
+    }
+
+    spec before = numerators
+    numerator = monomial.coefficient.numerator_over(denominator)
+    add_to(edit numerators, monomial.exponents, numerator)
+    prove every samples: Samples {
+      value_of(monomials[..at + 1], samples)
+        .is_ratio(weighted_sum(numerators, samples), denominator.value())
+    } by {
+      one_more_monomial(
+        monomials,
+        at,
+        samples,
+        weighted_sum(before, samples),
+        numerator.value(),
+        denominator.value(),
+      )
+    }
   }
 
-  in_lowest_terms(variables, numerators, denominator)
+  reduced = in_lowest_terms(variables, numerators, denominator)
+  prove every samples: Samples { reduced.value(samples).is_same(value_of(monomials, samples)) } by {
+    same_as_third(
+      reduced.value(samples),
+      value_of(monomials, samples),
+      weighted_sum(numerators, samples),
+      denominator.value(),
+    )
+  }
+
+  reduced
 }
 
 // Returns the monomials that aren't zero, sorted by their exponents.
 pub fn Polynomial.monomials(self) -> List<Monomial> {
-  @numerators.keys().sorted().map(exponents => Monomial {
+  claim every samples: Samples { @value(samples).is_same(value_of(result, samples)) }
+  claim every monomial in result {
+    monomial.exponents.size == @variables and monomial.coefficient.top() != 0
+  }
+
+  claim every at in 1..result.size { result[at - 1].exponents < result[at].exponents }
+
+  keys = @numerators.keys().sorted()
+  prove is_permutation(keys, @numerators.keys())
+  prove every at in 1..keys.size { keys[at - 1] <= keys[at] }
+  prove every at in 1..keys.size { keys[at - 1] != keys[at] } by {
+    permutation_distinct(keys, @numerators.keys(), key => key)
+  }
+
+  prove every at in 1..keys.size { keys[at - 1] < keys[at] }
+  prove every exponents in keys { @numerators.has(exponents) }
+  monomials = keys.map(exponents => Monomial {
     exponents,
     coefficient: Fraction.from_integers(@numerators[exponents], @denominator),
   })
+
+  prove every at, monomial in monomials {
+    monomial.exponents == keys[at]
+      and monomial.coefficient.is_ratio(numerator_at(@numerators, keys[at]), @bottom())
+  }
+
+  prove every samples: Samples { @value(samples).is_same(value_of(monomials, samples)) } by {
+    lists_every_key(@numerators, @bottom(), keys, monomials, samples)
+  }
+
+  monomials
 }
 
 pub fn Polynomial.is_zero(self) -> Bool { @numerators.is_empty() }
@@ -91,6 +156,7 @@ pub fn Polynomial.mul(self, other: Polynomial) -> Polynomial fails Problem {
   check_dimensions(@variables, other.variables)
   var product = Numerators()
   for exponents, numerator in @numerators {
+    invariant is_sized(product, @variables)
     invariant every samples: Samples {
       weighted_sum(product, samples)
         == sum_in_turn(@numerators, other.numerators, samples) - _rest.entry_list()
@@ -104,6 +170,15 @@ pub fn Polynomial.mul(self, other: Polynomial) -> Polynomial fails Problem {
 }
 
 pub fn add_to(edit sum: Numerators, exponents: [Int], amount: Integer) {
+  claim every other: List<Int> {
+    sum.has(other) == (other == exponents or (old sum).has(other))
+  }
+
+  claim every other: List<Int> {
+    numerator_at(sum, other)
+      == numerator_at(old sum, other) + if other == exponents { amount.value() } else { 0 }
+  }
+
   claim every samples: Samples {
     weighted_sum(sum, samples)
       == weighted_sum(old sum, samples) + amount.value() * sample(samples, exponents)
@@ -134,6 +209,7 @@ fn add_multiple(edit sum: Numerators, added: Numerators, factor: Integer) {
 
 fn add_moved_multiple(edit sum: Numerators, added: Numerators, distance: [Int], factor: Integer)
     fails Problem {
+  claim if is_sized(old sum, distance.size) { is_sized(sum, distance.size) }
   claim if succeeds {
     every samples: Samples {
       weighted_sum(sum, samples)
@@ -165,6 +241,7 @@ pub fn moved(point: [Int], distance: [Int]) -> List<Int> fails Problem {
 }
 
 fn in_lowest_terms(variables: Size, numerators: Numerators, denominator: Integer) -> Polynomial {
+  proved require is_sized(numerators, variables)
   claim every samples: Samples {
     result.gives(samples, weighted_sum(numerators, samples), denominator.value())
   }
@@ -181,12 +258,17 @@ fn in_lowest_terms(variables: Size, numerators: Numerators, denominator: Integer
 
 // Leaves out the numerators that are zero.
 fn divided(numerators: Numerators, factor: Integer) -> Numerators {
+  claim every exponents, quotient in result { numerators.has(exponents) and quotient.value() != 0 }
   claim every samples: Samples {
     weighted_sum(result, samples) * factor.value() == weighted_sum(numerators, samples)
   }
 
   var quotients = Numerators()
   for exponents, numerator in numerators {
+    invariant every done, quotient in quotients {
+      numerators.has(done) and not _rest.has(done) and quotient.value() != 0
+    }
+
     invariant every samples: Samples {
       weighted_sum(quotients, samples) * factor.value()
         == weighted_sum(numerators, samples)
@@ -236,4 +318,25 @@ pub spec fn Polynomial.bottom(self) -> Int { @denominator.value() }
 // Whether the polynomial gives exactly top / bottom at the origin.
 pub spec fn Polynomial.gives(self, samples: Samples, top: Int, bottom: Int) -> Bool {
   weighted_sum(@numerators, samples) * bottom == top * @bottom()
+}
+
+pub spec fn Polynomial.value(self, samples: Samples) -> Ratio {
+  Ratio { top: weighted_sum(@numerators, samples), bottom: @bottom() }
+}
+
+// What a list of monomials gives at the origin.
+pub spec fn value_of(monomials: [Monomial], samples: Samples) -> Ratio {
+  total(
+    monomials.map(
+      monomial => monomial.coefficient.value().times(sample(samples, monomial.exponents))
+    )
+  )
+}
+
+pub spec fn is_sized(numerators: Numerators, variables: Int) -> Bool {
+  every exponents, _ in numerators { exponents.size == variables }
+}
+
+pub spec fn numerator_at(numerators: Numerators, exponents: [Int]) -> Int {
+  if numerators.has(exponents) { numerators[exponents].value() } else { 0 }
 }

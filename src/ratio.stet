@@ -1,0 +1,47 @@
+// Fractions for claims to work with. They follow the schoolbook rules, and are never reduced.
+
+pub spec data Ratio { top: Int, bottom: Int } where bottom > 0
+
+pub spec fn Ratio.is_ratio(self, top: Int, bottom: Int) -> Bool { @top * bottom == top * @bottom }
+pub spec fn Ratio.is_same(self, other: Ratio) -> Bool { @is_ratio(other.top, other.bottom) }
+
+pub spec fn Ratio.plus(self, other: Ratio) -> Ratio {
+  Ratio { top: @top * other.bottom + other.top * @bottom, bottom: @bottom * other.bottom }
+}
+
+pub spec fn Ratio.times(self, factor: Int) -> Ratio {
+  Ratio { top: @top * factor, bottom: @bottom }
+}
+
+pub spec fn total(ratios: [Ratio]) -> Ratio {
+  last = ratios.last() else return Ratio { top: 0, bottom: 1 }
+  total(ratios[..ratios.size - 1]).plus(last)
+}
+
+pub proof fn same_as_third(a: Ratio, b: Ratio, top: Int, bottom: Int) {
+  require bottom != 0, a.is_ratio(top, bottom), b.is_ratio(top, bottom)
+  claim a.is_same(b)
+}
+
+pub proof fn multiple_over(ratio: Ratio, factor: Int, top: Int, bottom: Int) {
+  require ratio.is_ratio(top, bottom)
+  claim ratio.times(factor).is_ratio(top * factor, bottom)
+}
+
+pub proof fn sum_over(a: Ratio, b: Ratio, a_top: Int, b_top: Int, bottom: Int) {
+  require a.is_ratio(a_top, bottom), b.is_ratio(b_top, bottom)
+  claim a.plus(b).is_ratio(a_top + b_top, bottom)
+}
+
+// Ratios that can be written over one denominator add up as their numerators do.
+pub proof fn total_over(ratios: [Ratio], tops: [Int], bottom: Int) {
+  require ratios.size == tops.size
+  require every at, ratio in ratios { ratio.is_ratio(tops[at], bottom) }
+  claim total(ratios).is_ratio(tops.sum(), bottom)
+
+  if ratios.size > 0 {
+    last = ratios.size - 1
+    total_over(ratios[..last], tops[..last], bottom)
+    sum_over(total(ratios[..last]), ratios[last], tops[..last].sum(), tops[last], bottom)
+  }
+}
