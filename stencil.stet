@@ -12,7 +12,7 @@ import big { Integer }
 import ./src/fraction
 import ./src/integers
 import ./src/notation
-import ./src/polynomial { Monomial, Polynomial, Samples, sample, sum_in_turn, weighted_sum }
+import ./src/polynomial { Monomial, Polynomial, sample, sum_in_turn, weighted_sum }
 import ./src/problem { check_dimensions }
 import ./src/interpolation
 import ./src/ratio { total }
@@ -55,8 +55,30 @@ pub fn Stencil.of(weights: [(List<Int>, Fraction)]) -> Stencil fails Problem {
 
 // Makes a stencil in one dimension, whose weights are at the offsets first, first + 1 and so on.
 pub fn Stencil.line(first: Int, weights: [Fraction]) -> Stencil fails Problem {
+  claim if succeeds {
+    every samples: Samples {
+      result.value(samples).is_same(value_of_line(first, weights, samples))
+    }
+  }
+
   terms = List.filled_by(weights.size, at => Term { offset: [at], weight: weights[at] })
-  from_terms(1, terms).shift([first])
+  from_zero = from_terms(1, terms)
+  shifted = from_zero.shift([first])
+  prove every samples: Samples {
+    shifted.value(samples).is_same(value_of_line(first, weights, samples))
+  } by {
+    moved: Samples = :around([0, first], samples)
+    prove every at in 0..weights.size {
+      sample(moved, terms[at].point()) == sample(samples, [0, first + at])
+    } by {
+      prove polynomial.vector_sum(terms[at].point(), [0, first]) == [0, first + at]
+    }
+
+    prove value_of_terms(terms, moved) == value_of_line(first, weights, samples)
+    ratio.same_in_turn(shifted.value(samples), from_zero.value(moved), value_of_terms(terms, moved))
+  }
+
+  shifted
 }
 
 pub fn Stencil.zero(dimensions: Dimensions) -> Stencil {
@@ -119,9 +141,33 @@ pub fn Stencil.add(self, other: Stencil) -> Stencil fails Problem {
   Stencil { polynomial: @polynomial.add(other.polynomial) }
 }
 
-pub fn Stencil.sub(self, other: Stencil) -> Stencil fails Problem { @add(other.scale("-1")) }
+pub fn Stencil.sub(self, other: Stencil) -> Stencil fails Problem {
+  claim fails == (@dimensions() != other.dimensions())
+  claim if succeeds {
+    every samples: Samples {
+      result.value(samples).is_same(@value(samples).plus(other.value(samples).times(-1)))
+    }
+  }
+
+  negated = other.scale("-1")
+  difference = @add(negated)
+  prove every samples: Samples {
+    difference.value(samples).is_same(@value(samples).plus(other.value(samples).times(-1)))
+  } by {
+    prove negated.value(samples).is_same(other.value(samples).times(-1))
+    ratio.plus_same(@value(samples), negated.value(samples), other.value(samples).times(-1))
+    ratio.same_in_turn(
+      difference.value(samples),
+      @value(samples).plus(negated.value(samples)),
+      @value(samples).plus(other.value(samples).times(-1)),
+    )
+  }
+
+  difference
+}
 
 pub fn Stencil.scale(self, factor: Fraction) -> Stencil {
+  claim result.dimensions() == @dimensions()
   claim every samples: Samples {
     result.gives(samples, @top(samples) * factor.top(), @bottom() * factor.bottom())
   }
@@ -143,18 +189,78 @@ pub fn Stencil.compose(self, inner: Stencil) -> Stencil fails Problem {
 
 // Adds `distance` to every offset.
 pub fn Stencil.shift(self, distance: [Int]) -> Stencil fails Problem {
+  claim if succeeds {
+    every samples: Samples {
+      result.value(samples).is_same(@value(:around([0] + distance, samples)))
+    }
+  }
+
   check_dimensions(@dimensions(), distance.size)
-  @compose(from_terms(@dimensions(), [Term { offset: distance, weight: "1" }]))
+  @moved_by(distance, 0)
 }
 
 // Divides by h^power. A negative power multiplies.
 pub fn Stencil.over_h(self, power: Int) -> Stencil fails Problem {
+  claim if succeeds {
+    every samples: Samples {
+      result.value(samples).is_same(@value(:around([power] + origin(@dimensions()), samples)))
+    }
+  }
+
   center = List.filled(@dimensions(), 0)
-  @compose(from_terms(@dimensions(), [Term { offset: center, weight: "1", over_h: power }]))
+  prove center == origin(@dimensions())
+  @moved_by(center, power)
+}
+
+fn Stencil.moved_by(self, offset: [Int], over_h: Int) -> Stencil fails Problem {
+  claim if succeeds {
+    every samples: Samples {
+      result.value(samples).is_same(@value(:around([over_h] + offset, samples)))
+    }
+  }
+
+  step = from_terms(@dimensions(), [Term { offset, weight: "1", over_h }])
+  prove every samples: Samples {
+    step.polynomial.gives(samples, sample(samples, [over_h] + offset), 1)
+  }
+
+  moved = @compose(step)
+  prove every samples: Samples {
+    moved.value(samples).is_same(@value(:around([over_h] + offset, samples)))
+  } by {
+    polynomial.times_one_point(
+      @polynomial,
+      step.polynomial,
+      [over_h] + offset,
+      moved.polynomial,
+      samples,
+    )
+  }
+
+  moved
 }
 
 // Lays a stencil of one dimension along an axis of a larger space. Axes are counted from 0.
 pub fn Stencil.along(self, axis: Int, dimensions: Dimensions) -> Stencil fails Problem {
+  claim succeeds == (@dimensions() == 1 and 0 <= axis < dimensions)
+  claim if succeeds { result.dimensions() == dimensions }
+  claim if succeeds {
+    every samples: Samples {
+      result.value(samples).is_same(
+        total(
+          @terms().map(
+            term => term.weight.value().times(
+              sample(
+                samples,
+                [term.over_h] + origin(axis) + term.offset + origin(dimensions - axis - 1),
+              )
+            )
+          )
+        )
+      )
+    }
+  }
+
   check_dimensions(1, @dimensions())
   if not (0 <= axis < dimensions) { fail :no_such_axis(axis) }
 
@@ -163,6 +269,10 @@ pub fn Stencil.along(self, axis: Int, dimensions: Dimensions) -> Stencil fails P
 }
 
 fn on_axis(coordinate: Int, axis: Int, dimensions: Dimensions) -> List<Int> {
+  claim if 0 <= axis < dimensions {
+    result == origin(axis) + [coordinate] + origin(dimensions - axis - 1)
+  }
+
   List.filled_by(dimensions, other => if other == axis { coordinate } else { 0 })
 }
 
@@ -184,6 +294,7 @@ fn layer_text(layer: [Term]) -> Text {
 
 // The rest is only for claims.
 pub type Sample = polynomial.Sample
+pub type Samples = polynomial.Samples
 pub type Ratio = ratio.Ratio
 
 // On some samples, a stencil gives `top(samples) / bottom()`. Since the samples may be anything,
@@ -215,6 +326,11 @@ pub spec fn value_of_terms(terms: [Term], samples: Samples) -> Ratio {
 
 pub spec fn value_of_weights(weights: [(List<Int>, Fraction)], samples: Samples) -> Ratio {
   total(weights.map(((offset, weight)) => weight.value().times(sample(samples, [0] + offset))))
+}
+
+pub spec fn value_of_line(first: Int, weights: [Fraction], samples: Samples) -> Ratio {
+  total(range_list(0, weights.size)
+    .map(at => weights[at].value().times(sample(samples, [0, first + at]))))
 }
 
 pub spec fn origin(dimensions: Int) -> [Int] { range_list(0, dimensions).map(_ => 0) }

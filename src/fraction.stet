@@ -28,6 +28,7 @@ pub Fraction is FromLiteral<()> {
 
 pub fn Fraction.new(numerator: Int, denominator: Int = 1) -> Fraction {
   require denominator != 0
+  claim result.is_ratio(numerator, denominator)
 
   Fraction.from_integers(Integer.from_int(numerator), Integer.from_int(denominator))
 }

@@ -110,6 +110,7 @@ pub fn Polynomial.is_zero(self) -> Bool { @numerators.is_empty() }
 
 pub fn Polynomial.add(self, other: Polynomial) -> Polynomial fails Problem {
   claim fails == (@variables != other.variables)
+  claim if succeeds { result.variables == @variables }
   claim if succeeds {
     every samples: Samples {
       result.gives(
@@ -129,6 +130,7 @@ pub fn Polynomial.add(self, other: Polynomial) -> Polynomial fails Problem {
 }
 
 pub fn Polynomial.scale(self, factor: Fraction) -> Polynomial {
+  claim result.variables == @variables
   claim every samples: Samples {
     result.gives(
       samples,
@@ -143,6 +145,7 @@ pub fn Polynomial.scale(self, factor: Fraction) -> Polynomial {
 }
 
 pub fn Polynomial.mul(self, other: Polynomial) -> Polynomial fails Problem {
+  claim if succeeds { result.variables == @variables }
   claim if succeeds {
     every samples: Samples {
       result.gives(
@@ -285,12 +288,20 @@ fn divided(numerators: Numerators, factor: Integer) -> Numerators {
 
 // The claims read a polynomial as a stencil: each list of exponents is a point, and its coefficient
 // weights the sample there. Whole samples are enough, since any others are a multiple of them.
-pub type Samples = List<Sample>
+pub spec type Samples =
+  // Any values at any points, and zero elsewhere.
+  | listed(List<Sample>)
+  // The same samples, with this point as their origin.
+  | around(List<Int>, Samples)
+
 pub spec data Sample { point: List<Int>, value: Int }
 
 pub spec fn sample(samples: Samples, point: [Int]) -> Int {
   opaque
-  samples.sum(known => if known.point == point { known.value } else { 0 })
+  match samples {
+    :listed(all) => all.sum(known => if known.point == point { known.value } else { 0 })
+    :around(center, unmoved) => sample(unmoved, vector_sum(point, center))
+  }
 }
 
 pub spec fn vector_sum(a: [Int], b: [Int]) -> [Int] {

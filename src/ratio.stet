@@ -23,6 +23,16 @@ pub proof fn same_as_third(a: Ratio, b: Ratio, top: Int, bottom: Int) {
   claim a.is_same(b)
 }
 
+pub proof fn same_in_turn(a: Ratio, b: Ratio, c: Ratio) {
+  require a.is_same(b), b.is_same(c)
+  claim a.is_same(c)
+}
+
+pub proof fn plus_same(a: Ratio, b: Ratio, c: Ratio) {
+  require b.is_same(c)
+  claim a.plus(b).is_same(a.plus(c))
+}
+
 pub proof fn multiple_over(ratio: Ratio, factor: Int, top: Int, bottom: Int) {
   require ratio.is_ratio(top, bottom)
   claim ratio.times(factor).is_ratio(top * factor, bottom)

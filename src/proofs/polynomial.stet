@@ -75,3 +75,40 @@ proof fn lists_every_key(
   prove numerators.keys().sum(key => numerator_at(numerators, key) * sample(samples, key))
     == weighted_sum(numerators, samples)
 }
+
+// Multiplying by a polynomial that only reads one point moves the samples by that much.
+pub proof fn times_one_point(
+  outer: Polynomial,
+  inner: Polynomial,
+  point: [Int],
+  product: Polynomial,
+  samples: Samples,
+) {
+  require every others: Samples { inner.gives(others, sample(others, point), 1) }
+  require product.gives(
+    samples,
+    sum_in_turn(outer.numerators, inner.numerators, samples),
+    outer.bottom() * inner.bottom(),
+  )
+  claim product.value(samples).is_same(outer.value(:around(point, samples)))
+
+  moved: Samples = :around(point, samples)
+  prove every entry in outer.numerators.entry_list() {
+    sum_around(entry.key, inner.numerators, samples) == inner.bottom() * sample(moved, entry.key)
+  } by {
+    prove sum_around(entry.key, inner.numerators, samples)
+      == weighted_sum(inner.numerators, :around(entry.key, samples))
+    prove inner.gives(:around(entry.key, samples), sample(:around(entry.key, samples), point), 1)
+    prove vector_sum(point, entry.key) == vector_sum(entry.key, point)
+    prove sample(:around(entry.key, samples), point) == sample(moved, entry.key)
+  }
+
+  sum_scaled(
+    outer.numerators.entry_list(),
+    inner.bottom(),
+    entry => entry.value.value() * sample(moved, entry.key),
+    entry => entry.value.value() * sum_around(entry.key, inner.numerators, samples),
+  )
+  prove sum_in_turn(outer.numerators, inner.numerators, samples)
+    == inner.bottom() * weighted_sum(outer.numerators, moved)
+}
