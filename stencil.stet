@@ -6,7 +6,7 @@
 
 pub module
 
-part src/derivative, src/analysis, src/design, src/edges, src/grid, src/wave
+part src/derivative, src/analysis, src/design, src/edges, src/grid, src/wave, src/proofs/stencil
 
 import big { Integer }
 import ./src/fraction
@@ -99,6 +99,10 @@ pub fn Stencil.identity(dimensions: Dimensions) -> Stencil {
 }
 
 fn from_terms(dimensions: Dimensions, terms: [Term]) -> Stencil {
+  claim every key, _ in result.polynomial.numerators {
+    any term in terms { term.point() == key }
+  }
+
   claim result.dimensions() == dimensions
   claim every samples: Samples {
     result.value(samples).is_same(value_of_terms(terms, samples))
@@ -114,6 +118,7 @@ pub fn Stencil.is_zero(self) -> Bool { @polynomial.is_zero() }
 
 // Returns the terms whose weights aren't zero, sorted by their power of 1/h and then by offset.
 pub fn Stencil.terms(self) -> List<Term> {
+  claim every term in result { @polynomial.numerators.has(term.point()) }
   claim every samples: Samples { @value(samples).is_same(value_of_terms(result, samples)) }
   claim every term in result { term.offset.size == @dimensions() and term.weight.top() != 0 }
   claim every at in 1..result.size { result[at - 1].point() < result[at].point() }
@@ -331,6 +336,19 @@ pub spec fn value_of_weights(weights: [(List<Int>, Fraction)], samples: Samples)
 pub spec fn value_of_line(first: Int, weights: [Fraction], samples: Samples) -> Ratio {
   total(range_list(0, weights.size)
     .map(at => weights[at].value().times(sample(samples, [0, first + at]))))
+}
+
+// The term's weight / h^over_h.
+pub spec fn Term.weight_when(self, h: Fraction) -> Ratio {
+  require h.top() > 0
+
+  @weight.value().mul(h.value().power(-@over_h))
+}
+
+pub spec fn value_with_spacing(terms: [Term], h: Fraction, samples: Samples) -> Ratio {
+  require h.top() > 0
+
+  total(terms.map(term => term.weight_when(h).times(sample(samples, [0] + term.offset))))
 }
 
 pub spec fn origin(dimensions: Int) -> [Int] { range_list(0, dimensions).map(_ => 0) }

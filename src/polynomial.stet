@@ -29,12 +29,20 @@ pub data Monomial { exponents: List<Int>, coefficient: Fraction }
 pub fn Polynomial.of(variables: Size, monomials: [Monomial]) -> Polynomial {
   require monomials.all(monomial => monomial.exponents.size == variables)
   claim result.variables == variables
+  claim every key, _ in result.numerators {
+    any monomial in monomials { monomial.exponents == key }
+  }
+
   claim every samples: Samples { result.value(samples).is_same(value_of(monomials, samples)) }
 
   denominator = fraction.common_denominator(monomials.map(monomial => monomial.coefficient))
   var numerators = Numerators()
   for at, monomial in monomials {
     invariant is_sized(numerators, variables)
+    invariant every key, _ in numerators {
+      any added in monomials { added.exponents == key }
+    }
+
     invariant every samples: Samples {
       value_of(monomials[..at], samples)
         .is_ratio(weighted_sum(numerators, samples), denominator.value())
@@ -73,6 +81,7 @@ pub fn Polynomial.of(variables: Size, monomials: [Monomial]) -> Polynomial {
 
 // Returns the monomials that aren't zero, sorted by their exponents.
 pub fn Polynomial.monomials(self) -> List<Monomial> {
+  claim every monomial in result { @numerators.has(monomial.exponents) }
   claim every samples: Samples { @value(samples).is_same(value_of(result, samples)) }
   claim every monomial in result {
     monomial.exponents.size == @variables and monomial.coefficient.top() != 0
@@ -245,6 +254,8 @@ pub fn moved(point: [Int], distance: [Int]) -> List<Int> fails Problem {
 
 fn in_lowest_terms(variables: Size, numerators: Numerators, denominator: Integer) -> Polynomial {
   proved require is_sized(numerators, variables)
+  claim result.variables == variables
+  claim every key, _ in result.numerators { numerators.has(key) }
   claim every samples: Samples {
     result.gives(samples, weighted_sum(numerators, samples), denominator.value())
   }

@@ -1,5 +1,7 @@
 // Fractions for claims to work with. They follow the schoolbook rules, and are never reduced.
 
+import big
+
 pub spec data Ratio { top: Int, bottom: Int } where bottom > 0
 
 pub spec fn Ratio.is_ratio(self, top: Int, bottom: Int) -> Bool { @top * bottom == top * @bottom }
@@ -11,6 +13,20 @@ pub spec fn Ratio.plus(self, other: Ratio) -> Ratio {
 
 pub spec fn Ratio.times(self, factor: Int) -> Ratio {
   Ratio { top: @top * factor, bottom: @bottom }
+}
+
+pub spec fn Ratio.mul(self, other: Ratio) -> Ratio {
+  Ratio { top: @top * other.top, bottom: @bottom * other.bottom }
+}
+
+pub spec fn Ratio.power(self, exponent: Int) -> Ratio {
+  require @top > 0
+
+  if exponent >= 0 {
+    Ratio { top: big.power(@top, exponent), bottom: big.power(@bottom, exponent) }
+  } else {
+    Ratio { top: big.power(@bottom, -exponent), bottom: big.power(@top, -exponent) }
+  }
 }
 
 pub spec fn total(ratios: [Ratio]) -> Ratio {
@@ -33,6 +49,11 @@ pub proof fn plus_same(a: Ratio, b: Ratio, c: Ratio) {
   claim a.plus(b).is_same(a.plus(c))
 }
 
+pub proof fn mul_same(a: Ratio, b: Ratio, c: Ratio) {
+  require b.is_same(c)
+  claim a.mul(b).is_same(a.mul(c))
+}
+
 pub proof fn multiple_over(ratio: Ratio, factor: Int, top: Int, bottom: Int) {
   require ratio.is_ratio(top, bottom)
   claim ratio.times(factor).is_ratio(top * factor, bottom)
@@ -53,5 +74,18 @@ pub proof fn total_over(ratios: [Ratio], tops: [Int], bottom: Int) {
     last = ratios.size - 1
     total_over(ratios[..last], tops[..last], bottom)
     sum_over(total(ratios[..last]), ratios[last], tops[..last].sum(), tops[last], bottom)
+  }
+}
+
+pub proof fn total_same(a: [Ratio], b: [Ratio]) {
+  require a.size == b.size, every at, ratio in a { ratio.is_same(b[at]) }
+  claim total(a).is_same(total(b))
+
+  if a.size > 0 {
+    last = a.size - 1
+    total_same(a[..last], b[..last])
+    plus_same(total(a[..last]), a[last], b[last])
+    plus_same(b[last], total(a[..last]), total(b[..last]))
+    same_in_turn(total(a), total(a[..last]).plus(b[last]), total(b))
   }
 }
