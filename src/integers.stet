@@ -19,10 +19,31 @@ pub fn divide_exactly(number: Integer, factor: Integer) -> Integer {
 
 // Returns the product of the factorials of the orders.
 pub fn factorials(orders: [Int]) -> Integer {
+  claim result.value() == factorial_product(orders)
+
   var product = one
-  for order in orders {
-    for factor in 2..=order { product = product.mul_int(factor) }
+  for axis, order in orders {
+    invariant product.value() == factorial_product(orders[..axis])
+
+    for factor in 2..=order {
+      invariant product.value() == factorial_product(orders[..axis]) * factorial(factor - 1)
+
+      product = product.mul_int(factor)
+    }
   }
 
   product
+}
+
+pub spec fn factorial(n: Int) -> Int {
+  claim result >= 1
+
+  if n <= 1 { 1 } else { n * factorial(n - 1) }
+}
+
+pub spec fn factorial_product(orders: [Int]) -> Int {
+  claim result >= 1
+
+  last = orders.last() else return 1
+  factorial_product(orders[..orders.size - 1]) * factorial(last)
 }

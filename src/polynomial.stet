@@ -302,6 +302,8 @@ fn divided(numerators: Numerators, factor: Integer) -> Numerators {
 pub spec type Samples =
   // Any values at any points, and zero elsewhere.
   | listed(List<Sample>)
+  // The values of a monomial with these exponents, such as x^2 y for [2, 1].
+  | monomial(List<Int>)
   // The same samples, with this point as their origin.
   | around(List<Int>, Samples)
 
@@ -311,8 +313,14 @@ pub spec fn sample(samples: Samples, point: [Int]) -> Int {
   opaque
   match samples {
     :listed(all) => all.sum(known => if known.point == point { known.value } else { 0 })
+    :monomial(exponents) => monomial_at(exponents, point)
     :around(center, unmoved) => sample(unmoved, vector_sum(point, center))
   }
+}
+
+pub spec fn monomial_at(exponents: [Int], point: [Int]) -> Int {
+  if exponents.is_empty() or point.is_empty() { return 1 }
+  big.power(point[0], exponents[0]) * monomial_at(exponents[1..], point[1..])
 }
 
 pub spec fn vector_sum(a: [Int], b: [Int]) -> [Int] {
@@ -362,3 +370,10 @@ pub spec fn is_sized(numerators: Numerators, variables: Int) -> Bool {
 pub spec fn numerator_at(numerators: Numerators, exponents: [Int]) -> Int {
   if numerators.has(exponents) { numerators[exponents].value() } else { 0 }
 }
+
+pub spec fn Polynomial.coefficient(self, exponents: [Int]) -> Ratio {
+  Ratio { top: numerator_at(@numerators, exponents), bottom: @bottom() }
+}
+
+// The samples that are 1 at the point, and 0 elsewhere.
+pub spec fn only(point: [Int]) -> Samples { :listed([Sample { point, value: 1 }]) }

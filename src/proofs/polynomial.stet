@@ -112,3 +112,15 @@ pub proof fn times_one_point(
   prove sum_in_turn(outer.numerators, inner.numerators, samples)
     == inner.bottom() * weighted_sum(outer.numerators, moved)
 }
+
+pub proof fn only_picks_one(numerators: Numerators, point: [Int]) {
+  claim weighted_sum(numerators, only(point)) == numerator_at(numerators, point)
+
+  prove every entry in numerators.entry_list() {
+    sample(only(point), entry.key) == if entry.key == point { 1 } else { 0 }
+  }
+
+  prove weighted_sum(numerators, only(point))
+    == numerators.entry_list()
+      .sum(entry => if entry.key == point { entry.value.value() } else { 0 })
+}
