@@ -6,7 +6,14 @@
 
 pub module
 
-part src/derivative, src/analysis, src/design, src/edges, src/grid, src/wave, src/proofs/stencil
+part src/derivative
+part src/analysis
+part src/series
+part src/design
+part src/edges
+part src/grid
+part src/wave
+part src/proofs/stencil
 
 import big { Integer }
 import ./src/fraction

@@ -28,6 +28,25 @@ pub Analysis is Shown {
 
 // Finds the first two terms of the stencil's Taylor series that aren't exactly zero.
 pub fn Stencil.analyze(self) -> Analysis fails Problem {
+  claim if succeeds { @has_term(result.h_power, result.derivative) }
+  claim if succeeds and result.error is some(error) {
+    error.order >= 1 and @has_term(result.h_power + error.order, error.derivative)
+  }
+
+  // There's no other term before the error, or at all if there's no error.
+  claim if succeeds {
+    every h_power: Int {
+      if h_power != result.h_power
+          and not (result.error is some(error) and h_power >= result.h_power + error.order) {
+        @has_no_term(h_power)
+      }
+    }
+  }
+
+  claim if fails :zero_stencil {
+    every h_power: Int { @has_no_term(h_power) }
+  }
+
   series = @series_start()
   leading = series.first() else fail :zero_stencil
   error = series.get(1).map(next => ErrorTerm {
@@ -38,38 +57,26 @@ pub fn Stencil.analyze(self) -> Analysis fails Problem {
   Analysis { derivative: leading.derivative, h_power: leading.h_power, error }
 }
 
-data SeriesTerm { h_power: Int, derivative: Derivative }
-
-// Two layers reach the same power of h by derivatives of different orders, so they can't cancel.
-// The first two terms of the whole series are therefore among the first two of each layer's.
-fn Stencil.series_start(self) -> List<SeriesTerm> fails Problem {
-  var by_power = Map<Int, Derivative>()
-  for over_h, layer in @terms().group_by(term => term.over_h) {
-    for found in first_two_parts(weights_of(@dimensions(), layer)) {
-      h_power = found.degree.checked_sub(over_h) else fail :out_of_range
-      derivative = Derivative { polynomial: found.partials }
-      by_power[h_power] = if by_power.get(h_power) is some(sum) {
-        sum.add(derivative)
-      } else {
-        derivative
-      }
-    }
+// Taylor's theorem: what multiplies h^h_power and the partial derivative with these orders, in the
+// stencil's series. Only the terms that have the matching power of 1/h count. It's the sum of their
+// weights times x^2 y / (2! 1!) at their offsets, if the orders are [2, 1].
+pub spec fn Stencil.series(self, h_power: Int, orders: [Int]) -> Ratio {
+  moment = @top(:layer(orders.sum() - h_power, :monomial(orders)))
+  Ratio {
+    top: if taylor.are_orders(orders, @dimensions()) { moment } else { 0 },
+    bottom: @bottom() * integers.factorial_product(orders),
   }
-
-  powers = by_power.keys().sorted()
-  powers.first_items(2).map(h_power => SeriesTerm { h_power, derivative: by_power[h_power] })
 }
 
-fn first_two_parts(weights: Polynomial) -> List<taylor.Part> {
-  first = taylor.first_part(weights) else return []
-  second = taylor.first_part(weights, first.degree + 1) else return [first]
-  [first, second]
+pub spec fn Stencil.has_no_term(self, h_power: Int) -> Bool {
+  every orders: List<Int> { @series(h_power, orders).top == 0 }
 }
 
-// Leaves out the terms' power of h.
-fn weights_of(dimensions: Dimensions, layer: [Term]) -> Polynomial {
-  Polynomial.of(dimensions, layer.map(term => Monomial {
-    exponents: term.offset,
-    coefficient: term.weight,
-  }))
+// Whether the series has a term in h^h_power, and it's exactly this derivative.
+pub spec fn Stencil.has_term(self, h_power: Int, derivative: Derivative) -> Bool {
+  not @has_no_term(h_power)
+    and derivative.dimensions() == @dimensions()
+    and every orders: List<Int> {
+      derivative.coefficient(orders).is_same(@series(h_power, orders))
+    }
 }

@@ -44,7 +44,24 @@ pub fn Derivative.partials(self) -> List<Partial> {
 pub fn Partial.order(self) -> Int { @orders.sum() }
 
 pub fn Derivative.add(self, other: Derivative) -> Derivative fails Problem {
-  Derivative { polynomial: @polynomial.add(other.polynomial) }
+  claim fails == (@dimensions() != other.dimensions())
+  claim if succeeds { result.dimensions() == @dimensions() }
+  claim if succeeds {
+    every orders: List<Int> {
+      result.coefficient(orders).is_same(@coefficient(orders).plus(other.coefficient(orders)))
+    }
+  }
+
+  sum = Derivative { polynomial: @polynomial.add(other.polynomial) }
+  prove every orders: List<Int> {
+    sum.coefficient(orders).is_same(@coefficient(orders).plus(other.coefficient(orders)))
+  } by {
+    polynomial.only_picks_one(@polynomial.numerators, orders)
+    polynomial.only_picks_one(other.polynomial.numerators, orders)
+    polynomial.only_picks_one(sum.polynomial.numerators, orders)
+  }
+
+  sum
 }
 
 pub fn Derivative.scale(self, factor: Fraction) -> Derivative {
@@ -59,3 +76,6 @@ pub Derivative is Shown {
     )
   }
 }
+
+// What multiplies the partial derivative with these orders.
+pub spec fn Derivative.coefficient(self, orders: [Int]) -> Ratio { @polynomial.coefficient(orders) }

@@ -304,6 +304,9 @@ pub spec type Samples =
   | listed(List<Sample>)
   // The values of a monomial with these exponents, such as x^2 y for [2, 1].
   | monomial(List<Int>)
+  // Those samples where the first coordinate has this value, read by the other coordinates. They're
+  // zero elsewhere.
+  | layer(Int, Samples)
   // The same samples, with this point as their origin.
   | around(List<Int>, Samples)
 
@@ -314,6 +317,7 @@ pub spec fn sample(samples: Samples, point: [Int]) -> Int {
   match samples {
     :listed(all) => all.sum(known => if known.point == point { known.value } else { 0 })
     :monomial(exponents) => monomial_at(exponents, point)
+    :layer(first, within) => if point.first() == first { sample(within, point[1..]) } else { 0 }
     :around(center, unmoved) => sample(unmoved, vector_sum(point, center))
   }
 }

@@ -49,6 +49,12 @@ pub proof fn plus_same(a: Ratio, b: Ratio, c: Ratio) {
   claim a.plus(b).is_same(a.plus(c))
 }
 
+pub proof fn plus_zero(sum: Ratio, a: Ratio, b: Ratio) {
+  require sum.is_same(a.plus(b))
+  claim if b.top == 0 { sum.is_same(a) }
+  claim if a.top == 0 { sum.is_same(b) }
+}
+
 pub proof fn mul_same(a: Ratio, b: Ratio, c: Ratio) {
   require b.is_same(c)
   claim a.mul(b).is_same(a.mul(c))
