@@ -12,13 +12,26 @@ pub Derivative is Equal
 pub data Partial { orders: List<Int>, coefficient: Fraction }
 
 pub fn Derivative.partial(orders: [Int]) -> Derivative fails Problem {
+  claim if succeeds { result.dimensions() == orders.size }
+  claim if succeeds {
+    every other: List<Int> {
+      result.coefficient(other).is_ratio(if other == orders { 1 } else { 0 }, 1)
+    }
+  }
+
   if orders.is_empty() { fail :no_dimensions }
   if orders.any(order => order < 0) { fail :negative_order }
   if orders.sum(order => i128(order)) > Int.max_value() { fail :out_of_range }
 
-  Derivative {
-    polynomial: Polynomial.of(orders.size, [Monomial { exponents: orders, coefficient: "1" }]),
+  single = Polynomial.of(orders.size, [Monomial { exponents: orders, coefficient: "1" }])
+  prove every other: List<Int> {
+    single.coefficient(other).is_ratio(if other == orders { 1 } else { 0 }, 1)
+  } by {
+    polynomial.only_picks_one(single.numerators, other)
+    prove single.gives(polynomial.only(other), sample(polynomial.only(other), orders), 1)
   }
+
+  Derivative { polynomial: single }
 }
 
 pub fn Derivative.laplacian(dimensions: Dimensions) -> Derivative {
@@ -35,10 +48,36 @@ pub fn Derivative.dimensions(self) -> Dimensions { @polynomial.variables }
 // Returns the partial derivatives whose coefficients aren't zero. Lower orders come first, and then
 // earlier axes.
 pub fn Derivative.partials(self) -> List<Partial> {
-  @polynomial.monomials()
-    .reversed()
+  claim every partial in result {
+    partial.coefficient.top() != 0
+      and partial.coefficient.value().is_same(@coefficient(partial.orders))
+  }
+
+  claim every orders: List<Int> {
+    result.count(partial => partial.orders == orders)
+      == if @coefficient(orders).top == 0 { 0 } else { 1 }
+  }
+
+  monomials = @polynomial.monomials()
+  partials = monomials.reversed()
     .map(monomial => Partial { orders: monomial.exponents, coefficient: monomial.coefficient })
     .sorted_by(partial => partial.order())
+  prove every orders: List<Int> {
+    partials.count(partial => partial.orders == orders)
+      == if @coefficient(orders).top == 0 { 0 } else { 1 }
+  } by {
+    keys = @polynomial.numerators.keys()
+    prove partials.count(partial => partial.orders == orders)
+      == monomials.reversed().count(monomial => monomial.exponents == orders)
+    prove monomials.reversed().count(monomial => monomial.exponents == orders)
+      == monomials.count(monomial => monomial.exponents == orders)
+    prove monomials.count(monomial => monomial.exponents == orders)
+      == monomials.map(monomial => monomial.exponents).count_of(orders)
+    permutation_count_of(monomials.map(monomial => monomial.exponents), keys, orders)
+    prove keys.count_of(orders) == if @polynomial.numerators.has(orders) { 1 } else { 0 }
+  }
+
+  partials
 }
 
 pub fn Partial.order(self) -> Int { @orders.sum() }
@@ -65,7 +104,19 @@ pub fn Derivative.add(self, other: Derivative) -> Derivative fails Problem {
 }
 
 pub fn Derivative.scale(self, factor: Fraction) -> Derivative {
-  Derivative { polynomial: @polynomial.scale(factor) }
+  claim every orders: List<Int> {
+    result.coefficient(orders).is_same(@coefficient(orders).mul(factor.value()))
+  }
+
+  scaled = Derivative { polynomial: @polynomial.scale(factor) }
+  prove every orders: List<Int> {
+    scaled.coefficient(orders).is_same(@coefficient(orders).mul(factor.value()))
+  } by {
+    polynomial.only_picks_one(@polynomial.numerators, orders)
+    polynomial.only_picks_one(scaled.polynomial.numerators, orders)
+  }
+
+  scaled
 }
 
 // The axes print as Dx, Dy and Dz, or as D0, D1 and so on if there are more than three.

@@ -13,11 +13,20 @@ pub fn Stencil.approximating(
   accuracy: Accuracy,
 ) -> Stencil fails Problem {
   claim if succeeds { result.is_accurate(derivative, 0, accuracy) }
+  claim if succeeds {
+    every term in result.terms() { offsets.has(term.offset) }
+  }
 
   for offset in offsets { check_dimensions(derivative.dimensions(), offset.size) }
   if derivative.polynomial.is_zero() { fail :zero_derivative }
 
-  best = most_accurate(derivative, Set.of(offsets).keys().sorted())
+  points = Set.of(offsets).keys().sorted()
+  prove every point in points { offsets.has(point) }
+  best = most_accurate(derivative, points)
+  prove every term in best.terms() { offsets.has(term.offset) } by {
+    prove term.point()[1..] == term.offset
+  }
+
   best.check_accuracy(derivative, 0, accuracy)
   best
 }
@@ -41,15 +50,22 @@ pub fn box(low: [Int], high: [Int]) -> List<List<Int>> fails Problem {
 
 // Each order of derivative needs its own power of h, so each gets its own weights.
 fn most_accurate(derivative: Derivative, points: [List<Int>]) -> Stencil {
+  claim every key, _ in result.polynomial.numerators { points.has(key[1..]) }
+
   var terms = List<Term>()
   for order, monomials in derivative.polynomial.monomials()
       .group_by(monomial => monomial.exponents.sum()) {
+    invariant every term in terms { points.has(term.offset) }
+
     weights = interpolation.weights(points, Polynomial.of(derivative.dimensions(), monomials))
     for at, weight in weights {
+      invariant every term in terms { points.has(term.offset) }
+
       terms.push(Term { offset: points[at], weight, over_h: order })
     }
   }
 
+  prove every term in terms { term.point()[1..] == term.offset }
   from_terms(derivative.dimensions(), terms)
 }
 

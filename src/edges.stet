@@ -16,7 +16,11 @@ pub fn Room.has(self, step: Int) -> Bool {
 // Returns a stencil that stays within the room on each axis, and approximates the same derivative
 // at least as accurately. It fails with `too_few_points` if there's no such stencil.
 pub fn Stencil.one_sided(self, rooms: [Room]) -> Stencil fails Problem {
-  claim if succeeds { result.fits(rooms) }
+  claim if succeeds { result.dimensions() == rooms.size }
+  claim if succeeds {
+    every term in result.terms() { is_inside(term.offset, rooms) }
+  }
+
   claim if succeeds and @analyze() returns original and original.error is some(error) {
     result.is_accurate(original.derivative, original.h_power, error.order)
   }
@@ -33,6 +37,9 @@ pub fn Stencil.one_sided(self, rooms: [Room]) -> Stencil fails Problem {
 }
 
 fn Stencil.fits(self, rooms: [Room]) -> Bool {
+  proved require @dimensions() == rooms.size
+  claim result == every term in @terms() { is_inside(term.offset, rooms) }
+
   for term in @terms() {
     for axis, step in term.offset {
       if not rooms[axis].has(step) { return false }
@@ -44,6 +51,8 @@ fn Stencil.fits(self, rooms: [Room]) -> Bool {
 
 // If the room allows, this leaves the stencil's series as it was below h^error_power.
 fn Stencil.folded_into(self, rooms: [Room], error_power: Int) -> Stencil {
+  claim result.dimensions() == @dimensions()
+
   var folded = copy self
   for axis, room in rooms {
     var terms = List<Term>()
@@ -102,4 +111,11 @@ fn lagrange_weight(node: Int, nodes: [Int], target: Int) -> Fraction {
   }
 
   Fraction.from_integers(numerator, denominator)
+}
+
+pub spec fn is_inside(offset: [Int], rooms: [Room]) -> Bool {
+  offset.size == rooms.size and every axis, room in rooms {
+    (if room.before is some(before) { offset[axis] + before >= 0 })
+      and (if room.after is some(after) { offset[axis] <= after })
+  }
 }

@@ -81,7 +81,12 @@ pub fn Polynomial.of(variables: Size, monomials: [Monomial]) -> Polynomial {
 
 // Returns the monomials that aren't zero, sorted by their exponents.
 pub fn Polynomial.monomials(self) -> List<Monomial> {
-  claim every monomial in result { @numerators.has(monomial.exponents) }
+  claim every monomial in result {
+    @numerators.has(monomial.exponents)
+      and monomial.coefficient.value().is_same(@coefficient(monomial.exponents))
+  }
+
+  claim is_permutation(result.map(monomial => monomial.exponents), @numerators.keys())
   claim every samples: Samples { @value(samples).is_same(value_of(result, samples)) }
   claim every monomial in result {
     monomial.exponents.size == @variables and monomial.coefficient.top() != 0
