@@ -35,7 +35,7 @@ pub fn Stencil.apply<T: Scalar>(self, grid: Grid<T>, spacing: T) -> Grid<T> fail
 
   region = @interior(grid.region)
   var output = Grid { region, values: List.filled(region.count(), T.zero()) }
-  if region.count() > 0 { @apply_within(region, grid, h, edit output) }
+  if not region.is_empty() { @apply_within(region, grid, h, edit output) }
   output
 }
 
@@ -45,6 +45,7 @@ pub fn Stencil.apply_with_edges<T: Scalar>(self, grid: Grid<T>, spacing: T) -> G
     fails Problem {
   check_dimensions(@dimensions(), grid.region.spans.size)
   h = exact_spacing(spacing)
+  if grid.region.is_empty() { return grid }
 
   zones = List.filled_by(@dimensions(), axis => @zones(axis, grid.region.spans[axis]))
   choices = Region.of_shape(zones.map(along_axis => along_axis.size))

@@ -21,21 +21,26 @@ pub fn Region.of_shape(shape: [Int]) -> Region fails Problem {
   if shape.is_empty() { fail :no_dimensions }
   if shape.any(size => size < 0) { fail :bad_shape }
 
-  var count = 1
+  var count = if shape.has(0) { 0 } else { 1 }
   for size in shape { count = count.checked_mul(size) else fail :bad_shape }
   if count > Size.max_items() { fail :bad_shape }
 
   Region { spans: shape.map(size => Span { start: 0, end: size }) }
 }
 
+// An empty region's other sizes may be too large to multiply.
+pub fn Region.is_empty(self) -> Bool { @spans.any(span => span.size() == 0) }
+
 pub fn Region.count(self) -> Int {
+  if @is_empty() { return 0 }
+
   var count = 1
   for span in @spans { count *= span.size() }
   count
 }
 
 pub fn Region.index_of(self, point: [Int]) -> Int? {
-  if point.size != @spans.size { return none }
+  if point.size != @spans.size or @is_empty() { return none }
 
   var index = 0
   for axis, span in @spans {

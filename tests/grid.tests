@@ -171,6 +171,16 @@ test "with edges, a grid that's too small is refused, unless it's empty" {
   expect laplacian().apply_with_edges(noise([9, 0], 1), "1").shape() == [9, 0]
 }
 
+test "an empty grid may be any size along its other axes" {
+  most = Int.max_value()
+  shape = each([0, most, most], [most, 0, most], [most, most, 0])
+  empty = Grid<F64>.new(shape, [])
+  subject = slope().along(each(0..3), 3)
+  expect subject.apply_with_edges(empty, 1.0) == empty
+  expect subject.apply(empty, 1.0).values.is_empty()
+  expect empty.get([most - 1, most - 1, 0]) is none
+}
+
 test "a spacing merges the powers of h" {
   mixed = Stencil.identity(1).over_h(-1).add(forward())
   expect "{mixed.weights_at("1/10")}" == "[([0], -99/10), ([1], 10)]"
