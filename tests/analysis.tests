@@ -45,6 +45,7 @@ test "many dimensions are analyzed" {
   for axis in 0..30 { sum = sum.add(curvature().along(axis, 30)) }
   analysis = sum.analyze()
   expect analysis.derivative == Derivative.laplacian(30) and analysis.accuracy() == 2
+  expect "{slope().along(2, 3).analyze()}" == "Dz + (1/6 Dz^3) h^2 + ..."
   expect "{slope().along(3, 4).analyze()}" == "D3 + (1/6 D3^3) h^2 + ..."
 }
 

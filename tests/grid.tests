@@ -17,6 +17,17 @@ test "points keep their coordinates" {
   expect bend.get([0]) is none and bend.get([1, 1]) is none
 }
 
+// The other tests read grids by `get`, and list their points by `box`.
+test "the last axis varies fastest" {
+  points = box([0, 0, 0], [1, 1, 2])
+  labels = points.map(point => F64(100 * point[0] + 10 * point[1] + point[2]))
+  expect "{labels}" == "[0, 1, 2, 10, 11, 12, 100, 101, 102, 110, 111, 112]"
+
+  grid = Grid.new([2, 2, 3], labels)
+  for at, point in points { expect grid.get(point) == labels[at] }
+  expect Grid.sampled([2, 2, 3], at => F64(100 * at[0] + 10 * at[1] + at[2])) == grid
+}
+
 test "floats work too" {
   bowl = Grid.sampled([4, 40], point => F64(point[0] * point[0] + 2 * point[1] * point[1]) / 16.0)
   expect laplacian().apply(bowl, 0.25).values == List.filled(2 * 38, 6.0)
@@ -184,7 +195,7 @@ test "an empty grid may be any size along its other axes" {
 test "a spacing merges the powers of h" {
   mixed = Stencil.identity(1).over_h(-1).add(forward())
   expect "{mixed.weights_at("1/10")}" == "[([0], -99/10), ([1], 10)]"
-  expect mixed.weights_at("0") fails :bad_spacing
+  expect mixed.weights_at(each(Fraction(0), Fraction(-1, 10))) fails :bad_spacing
 }
 
 test "a bad grid or spacing is refused" {
@@ -195,8 +206,11 @@ test "a bad grid or spacing is refused" {
 
   grid = Grid<F64>.new([3], [1.0, 2.0, 4.0])
   expect laplacian().apply(grid, 1.0) fails :dimensions_differ(2, 1)
+  expect laplacian().apply_with_edges(grid, 1.0) fails :dimensions_differ(2, 1)
+  expect slope().apply_with_edges(grid, -1.0) fails :bad_spacing
   expect slope().apply(grid, each(0.0, -1.0, F64.infinity(), 0.0 / 0.0)) fails :bad_spacing
   expect curvature().apply(grid, 1e-200) fails :not_finite
   expect Stencil.identity(1).shift([Int.min_value()]).apply(grid, 1.0) fails :out_of_range
+  expect Stencil.of([([Int.min_value() + 1], "1")]).apply(grid, 1.0) fails :out_of_range
   expect Stencil.identity(1).over_h(Int.min_value()).apply(grid, 2.0) fails :out_of_range
 }

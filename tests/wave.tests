@@ -33,6 +33,33 @@ test "a high derivative isn't lost in rounding" {
   expect is_close(high.effect_on_wave([0.125], 1.0).factor.real, (2.0 * F64(0.0625).sin()).powi(20))
 }
 
+test "the factor is right to its last few bits, at each halving of the wavenumber" {
+  for halvings in 0..200 {
+    k = 1.3 / F64(2.0).powi(halvings)
+    expected = -4.0 * (k / 2.0).sin().powi(2)
+    found = curvature().effect_on_wave([k], 1.0).factor.real
+    expect (found - expected).abs() <= 4.0 * F64.epsilon() * expected.abs()
+  }
+}
+
+test "each derivative turns the ideal factor by a quarter" {
+  axis = each(0, 4)
+  var k = List.filled(5, 3.0)
+  k[axis] = 2.0
+  var subject = Stencil.identity(5), expected = Complex { real: 1.0, imaginary: 0.0 }
+  for _ in 0..10 {
+    expect subject.effect_on_wave(k, 0.5).ideal == expected
+    subject = subject.compose(forward().along(axis, 5))
+    expected = Complex { real: -2.0 * expected.imaginary, imaginary: 2.0 * expected.real }
+  }
+}
+
+test "a wave that the stencil removes has no strength and no phase" {
+  // This is (1 - h) f[0].
+  effect = Stencil.identity(1).sub(Stencil.identity(1).over_h(-1)).effect_on_wave([1.0], 1.0)
+  expect effect.amplitude_ratio() == 0.0 and effect.phase_error() is none
+}
+
 test "a forward difference is half a step ahead, and a little weak" {
   effect = forward().over_h(each(-1, 0, 2)).effect_on_wave([2.0], 0.25)
   expect is_close(effect.phase_error(), 0.25)
