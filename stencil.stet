@@ -77,12 +77,9 @@ pub fn Stencil.line(first: Int, weights: [Fraction]) -> Stencil fails Problem {
     moved: Samples = :around([0, first], samples)
     prove every at in 0..weights.size {
       sample(moved, terms[at].point()) == sample(samples, [0, first + at])
-    } by {
-      prove polynomial.vector_sum(terms[at].point(), [0, first]) == [0, first + at]
     }
 
     prove value_of_terms(terms, moved) == value_of_line(first, weights, samples)
-    ratio.same_in_turn(shifted.value(samples), from_zero.value(moved), value_of_terms(terms, moved))
   }
 
   shifted
@@ -166,7 +163,6 @@ pub fn Stencil.sub(self, other: Stencil) -> Stencil fails Problem {
   prove every samples: Samples {
     difference.value(samples).is_same(@value(samples).plus(other.value(samples).times(-1)))
   } by {
-    prove negated.value(samples).is_same(other.value(samples).times(-1))
     ratio.plus_same(@value(samples), negated.value(samples), other.value(samples).times(-1))
     ratio.same_in_turn(
       difference.value(samples),
@@ -220,7 +216,6 @@ pub fn Stencil.over_h(self, power: Int) -> Stencil fails Problem {
   }
 
   center = List.filled(@dimensions(), 0)
-  prove center == origin(@dimensions())
   @moved_by(center, power)
 }
 

@@ -97,7 +97,6 @@ pub fn Derivative.add(self, other: Derivative) -> Derivative fails Problem {
   } by {
     polynomial.only_picks_one(@polynomial.numerators, orders)
     polynomial.only_picks_one(other.polynomial.numerators, orders)
-    polynomial.only_picks_one(sum.polynomial.numerators, orders)
   }
 
   sum
@@ -113,7 +112,6 @@ pub fn Derivative.scale(self, factor: Fraction) -> Derivative {
     scaled.coefficient(orders).is_same(@coefficient(orders).mul(factor.value()))
   } by {
     polynomial.only_picks_one(@polynomial.numerators, orders)
-    polynomial.only_picks_one(scaled.polynomial.numerators, orders)
   }
 
   scaled

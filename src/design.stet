@@ -59,13 +59,10 @@ fn most_accurate(derivative: Derivative, points: [List<Int>]) -> Stencil {
 
     weights = interpolation.weights(points, Polynomial.of(derivative.dimensions(), monomials))
     for at, weight in weights {
-      invariant every term in terms { points.has(term.offset) }
-
       terms.push(Term { offset: points[at], weight, over_h: order })
     }
   }
 
-  prove every term in terms { term.point()[1..] == term.offset }
   from_terms(derivative.dimensions(), terms)
 }
 

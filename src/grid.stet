@@ -135,7 +135,6 @@ fn Term.with_spacing(self, h: Fraction) -> Term fails Problem {
 
   factor = power_of(h, -i128(@over_h))
   weight = @weight.mul(factor)
-  proof ratio.mul_same(@weight.value(), factor.value(), h.value().power(-@over_h))
   proof ratio.same_in_turn(weight.value(), @weight.value().mul(factor.value()), @weight_when(h))
   Term { offset: @offset, weight }
 }

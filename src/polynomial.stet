@@ -8,7 +8,7 @@ import big { Integer }
 import ./fraction { Fraction }
 import ./integers { divide_exactly, gcd }
 import ./problem { Problem, check_dimensions }
-import ./ratio { Ratio, multiple_over, same_as_third, sum_over, total, total_over }
+import ./ratio { Ratio, same_as_third, total, total_over }
 
 // The numerator for each list of exponents.
 pub type Numerators = Map<List<Int>, Integer>
@@ -95,23 +95,13 @@ pub fn Polynomial.monomials(self) -> List<Monomial> {
   claim every at in 1..result.size { result[at - 1].exponents < result[at].exponents }
 
   keys = @numerators.keys().sorted()
-  prove is_permutation(keys, @numerators.keys())
   prove every at in 1..keys.size { keys[at - 1] <= keys[at] }
-  prove every at in 1..keys.size { keys[at - 1] != keys[at] } by {
-    permutation_distinct(keys, @numerators.keys(), key => key)
-  }
+  prove every at in 1..keys.size { keys[at - 1] != keys[at] }
 
-  prove every at in 1..keys.size { keys[at - 1] < keys[at] }
-  prove every exponents in keys { @numerators.has(exponents) }
   monomials = keys.map(exponents => Monomial {
     exponents,
     coefficient: Fraction.from_integers(@numerators[exponents], @denominator),
   })
-
-  prove every at, monomial in monomials {
-    monomial.exponents == keys[at]
-      and monomial.coefficient.is_ratio(numerator_at(@numerators, keys[at]), @bottom())
-  }
 
   prove every samples: Samples { @value(samples).is_same(value_of(monomials, samples)) } by {
     lists_every_key(@numerators, @bottom(), keys, monomials, samples)
@@ -173,7 +163,6 @@ pub fn Polynomial.mul(self, other: Polynomial) -> Polynomial fails Problem {
   check_dimensions(@variables, other.variables)
   var product = Numerators()
   for exponents, numerator in @numerators {
-    invariant is_sized(product, @variables)
     invariant every samples: Samples {
       weighted_sum(product, samples)
         == sum_in_turn(@numerators, other.numerators, samples) - _rest.entry_list()

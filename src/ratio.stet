@@ -55,21 +55,6 @@ pub proof fn plus_zero(sum: Ratio, a: Ratio, b: Ratio) {
   claim if a.top == 0 { sum.is_same(b) }
 }
 
-pub proof fn mul_same(a: Ratio, b: Ratio, c: Ratio) {
-  require b.is_same(c)
-  claim a.mul(b).is_same(a.mul(c))
-}
-
-pub proof fn multiple_over(ratio: Ratio, factor: Int, top: Int, bottom: Int) {
-  require ratio.is_ratio(top, bottom)
-  claim ratio.times(factor).is_ratio(top * factor, bottom)
-}
-
-pub proof fn sum_over(a: Ratio, b: Ratio, a_top: Int, b_top: Int, bottom: Int) {
-  require a.is_ratio(a_top, bottom), b.is_ratio(b_top, bottom)
-  claim a.plus(b).is_ratio(a_top + b_top, bottom)
-}
-
 // Ratios that can be written over one denominator add up as their numerators do.
 pub proof fn total_over(ratios: [Ratio], tops: [Int], bottom: Int) {
   require ratios.size == tops.size
@@ -79,7 +64,6 @@ pub proof fn total_over(ratios: [Ratio], tops: [Int], bottom: Int) {
   if ratios.size > 0 {
     last = ratios.size - 1
     total_over(ratios[..last], tops[..last], bottom)
-    sum_over(total(ratios[..last]), ratios[last], tops[..last].sum(), tops[last], bottom)
   }
 }
 
@@ -91,7 +75,5 @@ pub proof fn total_same(a: [Ratio], b: [Ratio]) {
     last = a.size - 1
     total_same(a[..last], b[..last])
     plus_same(total(a[..last]), a[last], b[last])
-    plus_same(b[last], total(a[..last]), total(b[..last]))
-    same_in_turn(total(a), total(a[..last]).plus(b[last]), total(b))
   }
 }

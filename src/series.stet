@@ -110,11 +110,6 @@ fn first_two(by_power: Map<Int, Derivative>) -> List<SeriesTerm> {
 
   powers = by_power.keys().sorted()
   proof permutation_distinct(powers, by_power.keys(), key => key)
-  prove every h_power in powers { by_power.has(h_power) }
-  prove every h_power, _ in by_power { powers.has(h_power) }
-  prove every j in 0..powers.size {
-    every i in 0..j { powers[i] < powers[j] }
-  }
 
   powers.first_items(2).map(h_power => SeriesTerm { h_power, derivative: by_power[h_power] })
 }
@@ -156,7 +151,6 @@ fn add_layer(edit by_power: Map<Int, Derivative>, over_h: Int, weights: Polynomi
           or any done in parts[..at] { done.degree - over_h == h_power })
     }
 
-    invariant every _, derivative in by_power { derivative.dimensions() == weights.variables }
     invariant every h_power: Int {
       every orders: List<Int> {
         if orders.sum() - h_power == over_h
@@ -179,10 +173,6 @@ fn add_layer(edit by_power: Map<Int, Derivative>, over_h: Int, weights: Polynomi
 
   prove if parts.size == 2 {
     by_power.has(parts[0].degree - over_h) and by_power.has(parts[1].degree - over_h)
-  }
-
-  prove every h_power: Int {
-    if parts.size == 2 and h_power > parts[1].degree - over_h { is_late(by_power, h_power) }
   }
 }
 
@@ -207,10 +197,6 @@ fn add_term(edit by_power: Map<Int, Derivative>, h_power: Int, derivative: Deriv
   }
 
   merged = if by_power.get(h_power) is some(sum) { sum.add(derivative) } else { derivative }
-  prove every orders: List<Int> {
-    merged.coefficient(orders)
-      .is_same(gathered(by_power, h_power, orders).plus(derivative.coefficient(orders)))
-  }
 
   prove every orders: List<Int> {
     (derivative.coefficient(orders).top != 0

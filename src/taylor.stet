@@ -42,7 +42,6 @@ pub fn first_part(weights: Polynomial, lowest: Int = 0) -> Part? {
   is_all_central = weights.numerators.all((offset, _) => offset.all(step => step == 0))
   var degree = lowest
   while degree == 0 or not is_all_central {
-    invariant degree >= lowest
     invariant every orders: List<Int> {
       if lowest <= orders.sum() < degree { coefficient(weights, orders).top == 0 }
     }
@@ -136,7 +135,6 @@ fn Unfinished.with_next_axis(self, axes: Int, degree: Int) -> List<Unfinished> {
   lowest = if @orders.size == axes - 1 { highest } else { 0 }
   var longer = List<Unfinished>()
   for order in lowest..highest + 1 {
-    invariant every begun in longer { begun.is_start(axes, degree) }
     invariant every orders: List<Int> {
       if orders.size == axes {
         longer.sum(begun => begun.share(orders))
@@ -150,21 +148,11 @@ fn Unfinished.with_next_axis(self, axes: Int, degree: Int) -> List<Unfinished> {
         share_of(@orders + [order], summed, orders)
           == if orders[@orders.size] == order { @share(orders) } else { 0 }
       }
-    } by {
-      one_more_order(@orders, @rest, order, summed, orders)
     }
 
     if not summed.is_empty() {
       longer.push(Unfinished { orders: @orders + [order], rest: summed })
     }
-  }
-
-  prove every orders: List<Int> {
-    if are_orders(orders, axes) and orders.sum() == degree and @orders.is_prefix_of(orders) {
-      lowest <= orders[@orders.size] <= highest
-    }
-  } by {
-    next_order_is_in_range(@orders, orders)
   }
 
   longer

@@ -15,29 +15,6 @@ proof fn one_more_monomial(
   require monomials[at].coefficient.is_ratio(top, bottom)
   claim value_of(monomials[..at + 1], samples)
     .is_ratio(sum + top * sample(samples, monomials[at].exponents), bottom)
-
-  values = monomials[..at + 1].map(
-    monomial => monomial.coefficient.value().times(sample(samples, monomial.exponents))
-  )
-  prove identical(
-    values[..at],
-    monomials[..at].map(
-      monomial => monomial.coefficient.value().times(sample(samples, monomial.exponents))
-    ),
-  )
-  multiple_over(
-    monomials[at].coefficient.value(),
-    sample(samples, monomials[at].exponents),
-    top,
-    bottom,
-  )
-  sum_over(
-    total(values[..at]),
-    values[at],
-    sum,
-    top * sample(samples, monomials[at].exponents),
-    bottom,
-  )
 }
 
 proof fn lists_every_key(
@@ -59,17 +36,8 @@ proof fn lists_every_key(
     monomial => monomial.coefficient.value().times(sample(samples, monomial.exponents))
   )
   tops = keys.map(key => numerator_at(numerators, key) * sample(samples, key))
-  prove every at, value in values { value.is_ratio(tops[at], bottom) } by {
-    multiple_over(
-      monomials[at].coefficient.value(),
-      sample(samples, keys[at]),
-      numerator_at(numerators, keys[at]),
-      bottom,
-    )
-  }
 
   total_over(values, tops, bottom)
-  prove tops.sum() == keys.sum(key => numerator_at(numerators, key) * sample(samples, key))
   prove keys.sum(key => numerator_at(numerators, key) * sample(samples, key))
     == numerators.keys().sum(key => numerator_at(numerators, key) * sample(samples, key))
   prove numerators.keys().sum(key => numerator_at(numerators, key) * sample(samples, key))
@@ -98,9 +66,7 @@ pub proof fn times_one_point(
   } by {
     prove sum_around(entry.key, inner.numerators, samples)
       == weighted_sum(inner.numerators, :around(entry.key, samples))
-    prove inner.gives(:around(entry.key, samples), sample(:around(entry.key, samples), point), 1)
     prove vector_sum(point, entry.key) == vector_sum(entry.key, point)
-    prove sample(:around(entry.key, samples), point) == sample(moved, entry.key)
   }
 
   sum_scaled(
@@ -119,8 +85,4 @@ pub proof fn only_picks_one(numerators: Numerators, point: [Int]) {
   prove every entry in numerators.entry_list() {
     sample(only(point), entry.key) == if entry.key == point { 1 } else { 0 }
   }
-
-  prove weighted_sum(numerators, only(point))
-    == numerators.entry_list()
-      .sum(entry => if entry.key == point { entry.value.value() } else { 0 })
 }

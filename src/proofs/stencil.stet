@@ -85,11 +85,6 @@ proof fn layer_has_its_series(
   layer_is_read_alone(terms, over_h, :monomial(orders))
   ratio.same_in_turn(
     whole.value(layered),
-    value_of_terms(terms, layered),
-    value_without_h(layer, :monomial(orders)),
-  )
-  ratio.same_in_turn(
-    whole.value(layered),
     value_without_h(layer, :monomial(orders)),
     weights.value(:monomial(orders)),
   )
@@ -102,8 +97,6 @@ proof fn no_layer_has_no_series(whole: Stencil, terms: [Term], h_power: Int, ord
 
   layered: Samples = :layer(orders.sum() - h_power, :monomial(orders))
   layer_is_read_alone(terms, orders.sum() - h_power, :monomial(orders))
-  prove terms.filter(term => term.over_h == orders.sum() - h_power).size == 0
-  prove value_of_terms(terms, layered).top == 0
   prove whole.value(layered).top == 0
 }
 
@@ -119,7 +112,6 @@ proof fn part_has_degree(found: taylor.Part, weights: Polynomial) {
 
   orders = found.partials.numerators.entry_list()[0].key
   prove found.partials.coefficient(orders).top != 0
-  prove orders.sum() == found.degree and taylor.coefficient(weights, orders).top != 0
 }
 
 proof fn layer_gives_term(whole: Stencil, weights: Polynomial, over_h: Int, h_power: Int) {
@@ -133,12 +125,6 @@ proof fn layer_gives_term(whole: Stencil, weights: Polynomial, over_h: Int, h_po
   prove every orders: List<Int> {
     if orders.sum() == h_power + over_h and taylor.coefficient(weights, orders).top != 0 {
       whole.series(h_power, orders).top != 0
-    }
-  }
-
-  prove every orders: List<Int> {
-    if orders.sum() == h_power + over_h and taylor.coefficient(weights, orders).top != 0 {
-      not whole.has_no_term(h_power)
     }
   }
 }

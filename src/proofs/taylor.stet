@@ -17,36 +17,6 @@ spec fn share_of(chosen: [Int], rest: Numerators, orders: [Int]) -> Int {
   if chosen.is_prefix_of(orders) { moment(rest, orders[chosen.size..]) } else { 0 }
 }
 
-proof fn one_more_order(
-  chosen: [Int],
-  rest: Numerators,
-  order: Int,
-  summed: Numerators,
-  orders: List<Int>,
-) {
-  require chosen.size < orders.size
-  require moment(summed, orders[chosen.size + 1..])
-    == moment(rest, [order] + orders[chosen.size + 1..])
-  claim share_of(chosen + [order], summed, orders)
-    == if orders[chosen.size] == order { share_of(chosen, rest, orders) } else { 0 }
-
-  prove (chosen + [order]).is_prefix_of(orders)
-    == (chosen.is_prefix_of(orders) and orders[chosen.size] == order)
-  prove if orders[chosen.size] == order {
-    [order] + orders[chosen.size + 1..] == orders[chosen.size..]
-  }
-}
-
-proof fn next_order_is_in_range(chosen: [Int], orders: [Int]) {
-  require chosen.size < orders.size,
-    chosen.is_prefix_of(orders),
-    every order in orders { order >= 0 }
-  claim orders[chosen.size] <= orders.sum() - chosen.sum()
-  claim if chosen.size == orders.size - 1 { orders[chosen.size] == orders.sum() - chosen.sum() }
-
-  prove orders == chosen + [orders[chosen.size]] + orders[chosen.size + 1..]
-}
-
 proof fn no_axes_left(rest: Numerators) {
   require is_sized(rest, 0)
   claim moment(rest, []) == numerator_at(rest, [])
@@ -54,8 +24,6 @@ proof fn no_axes_left(rest: Numerators) {
   prove every entry in rest.entry_list() {
     sample(:monomial([]), entry.key) == sample(only([]), entry.key)
   }
-
-  prove moment(rest, []) == weighted_sum(rest, only([]))
 
   polynomial.only_picks_one(rest, [])
 }
@@ -116,9 +84,7 @@ proof fn over_factorials(
   }
 
   ratio.total_over(values, tops, bottom * factorial_product(orders))
-  prove tops.sum() == weighted_sum(moments, only(orders))
   polynomial.only_picks_one(moments, orders)
-  polynomial.only_picks_one(partials.numerators, orders)
   ratio.same_in_turn(partials.coefficient(orders), value_of(monomials, only(orders)), Ratio {
     top: tops.sum(),
     bottom: bottom * factorial_product(orders),
@@ -129,6 +95,4 @@ proof fn first_axis_factors_out(order: Int, orders: [Int], point: [Int]) {
   require point.size > 0
   claim sample(:monomial([order] + orders), point)
     == big.power(point[0], order) * sample(:monomial(orders), point[1..])
-
-  prove ([order] + orders)[1..] == orders
 }
