@@ -21,6 +21,11 @@ pub fn Stencil.one_sided(self, rooms: [Room]) -> Stencil fails Problem {
     every term in result.terms() { is_inside(term.offset, rooms) }
   }
 
+  claim if rooms.size == @dimensions()
+      and every term in @terms() { is_inside(term.offset, rooms) } {
+    succeeds and identical(result, self)
+  }
+
   claim if succeeds and @analyze() returns original and original.error is some(error) {
     result.is_accurate(original.derivative, original.h_power, error.order)
   }
