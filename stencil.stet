@@ -253,18 +253,7 @@ pub fn Stencil.along(self, axis: Int, dimensions: Dimensions) -> Stencil fails P
   claim if succeeds { result.dimensions() == dimensions }
   claim if succeeds {
     every samples: Samples {
-      result.value(samples).is_same(
-        total(
-          @terms().map(
-            term => term.weight.value().times(
-              sample(
-                samples,
-                [term.over_h] + origin(axis) + term.offset + origin(dimensions - axis - 1),
-              )
-            )
-          )
-        )
-      )
+      result.value(samples).is_same(value_along(@terms(), axis, dimensions, samples))
     }
   }
 
@@ -327,6 +316,8 @@ pub spec fn Stencil.value(self, samples: Samples) -> Ratio { @polynomial.value(s
 // Each power of h has samples of its own, so a term's power is part of the point that it reads.
 pub spec fn Term.point(self) -> [Int] { [@over_h] + @offset }
 
+// These add up each weight times its sample, for each way that a user writes or reads a stencil.
+// Two lists that give the same on all samples have the same total weight at each point.
 pub spec fn value_of_terms(terms: [Term], samples: Samples) -> Ratio {
   total(terms.map(term => term.weight.value().times(sample(samples, term.point()))))
 }
@@ -338,6 +329,17 @@ pub spec fn value_of_weights(weights: [(List<Int>, Fraction)], samples: Samples)
 pub spec fn value_of_line(first: Int, weights: [Fraction], samples: Samples) -> Ratio {
   total(range_list(0, weights.size)
     .map(at => weights[at].value().times(sample(samples, [0, first + at]))))
+}
+
+// Reads each offset as a step along the axis, with zeros before and after it.
+pub spec fn value_along(terms: [Term], axis: Int, dimensions: Int, samples: Samples) -> Ratio {
+  (before, after) = (origin(axis), origin(dimensions - axis - 1))
+  total(
+    terms.map(
+      term => term.weight.value()
+        .times(sample(samples, [term.over_h] + before + term.offset + after))
+    )
+  )
 }
 
 // The term's weight / h^over_h.

@@ -4,6 +4,7 @@ import big
 
 pub spec data Ratio { top: Int, bottom: Int } where bottom > 0
 
+// These compare values, so 1/2 is the same as 2/4.
 pub spec fn Ratio.is_ratio(self, top: Int, bottom: Int) -> Bool { @top * bottom == top * @bottom }
 pub spec fn Ratio.is_same(self, other: Ratio) -> Bool { @is_ratio(other.top, other.bottom) }
 

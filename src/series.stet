@@ -30,6 +30,7 @@ fn Stencil.series_start(self) -> List<SeriesTerm> fails Problem {
       derivative.dimensions() == @dimensions() and not @has_no_term(h_power)
     }
 
+    // Each coefficient comes from just one layer, and is in place once that layer is done.
     invariant every h_power: Int {
       every orders: List<Int> {
         if _rest.has(orders.sum() - h_power) or not layers.has(orders.sum() - h_power) {
@@ -94,6 +95,7 @@ fn Stencil.series_start(self) -> List<SeriesTerm> fails Problem {
   first_two(by_power)
 }
 
+// Returns the terms with the two lowest powers, or all if there are fewer.
 fn first_two(by_power: Map<Int, Derivative>) -> List<SeriesTerm> {
   claim result.size <= 2
   claim every term in result {
@@ -114,6 +116,7 @@ fn first_two(by_power: Map<Int, Derivative>) -> List<SeriesTerm> {
   powers.first_items(2).map(h_power => SeriesTerm { h_power, derivative: by_power[h_power] })
 }
 
+// Adds the first two terms of a layer's series. The other layers' coefficients stay as they were.
 fn add_layer(edit by_power: Map<Int, Derivative>, over_h: Int, weights: Polynomial) fails Problem {
   proved require weights.variables >= 1
   proved require every _, derivative in by_power { derivative.dimensions() == weights.variables }
@@ -176,6 +179,7 @@ fn add_layer(edit by_power: Map<Int, Derivative>, over_h: Int, weights: Polynomi
   }
 }
 
+// The claims only cover a sum in which one side is zero, since no two layers share a coefficient.
 fn add_term(edit by_power: Map<Int, Derivative>, h_power: Int, derivative: Derivative)
     fails Problem {
   proved require every _, sum in by_power { sum.dimensions() == derivative.dimensions() }

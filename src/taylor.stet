@@ -122,6 +122,7 @@ fn moments_of_degree(weights: Polynomial, degree: Int) -> Numerators {
   moments
 }
 
+// Tries each order that the next axis could have, and keeps those whose sums don't cancel.
 fn Unfinished.with_next_axis(self, axes: Int, degree: Int) -> List<Unfinished> {
   proved require @is_start(axes, degree) and @orders.size < axes
   claim every begun in result { begun.is_start(axes, degree) }
