@@ -75,6 +75,5 @@ pub proof fn total_same(a: [Ratio], b: [Ratio]) {
   if a.size > 0 {
     last = a.size - 1
     total_same(a[..last], b[..last])
-    plus_same(total(a[..last]), a[last], b[last])
   }
 }

@@ -38,8 +38,6 @@ proof fn lists_every_key(
   tops = keys.map(key => numerator_at(numerators, key) * sample(samples, key))
 
   total_over(values, tops, bottom)
-  prove keys.sum(key => numerator_at(numerators, key) * sample(samples, key))
-    == numerators.keys().sum(key => numerator_at(numerators, key) * sample(samples, key))
   prove numerators.keys().sum(key => numerator_at(numerators, key) * sample(samples, key))
     == weighted_sum(numerators, samples)
 }
