@@ -33,6 +33,18 @@ test "floats work too" {
   expect laplacian().apply(bowl, 0.25).values == List.filled(2 * 38, 6.0)
 }
 
+test "a weight that's too small for a float still counts on large samples" {
+  spacing = each(1e160, 1e200)
+  valley = Grid<F64>.new([4], [1e300, 0.0, 1e300, 4e300])
+  expected = 2e300 / spacing / spacing
+  in_turn = forward().apply(backward().apply(valley, spacing), spacing)
+  at_once = forward().compose(backward()).apply(valley, spacing)
+  with_edges = curvature().apply_with_edges(valley, spacing)
+  for value in in_turn.values + at_once.values + with_edges.values {
+    expect (value - expected).abs() <= 1e-14 * expected
+  }
+}
+
 test "applying gives the plain sum, wherever its samples exist" (
   drawn: Drawn,
   width: Side,
