@@ -1,7 +1,7 @@
 import stencil { Fraction, Grid, Room, Stencil, box }
 import ./helpers {
-  Axis, Drawn, Piece, Point, backward, curvature, cut, extent, forward, laplacian, most_dimensions,
-  noise, shape_for, slope,
+  Axis, Drawn, Near, Piece, Point, backward, curvature, cut, extent, forward, laplacian,
+  most_dimensions, noise, shape_for, slope,
 }
 import ./model
 
@@ -44,6 +44,45 @@ test "a weight that's too small for a float still counts on large samples" {
     expect (value - expected).abs() <= 1e-14 * expected
   }
 }
+
+// An exponent of 2, in hundreds, for a spacing or a sample that a float can hold.
+type Magnitude = Int where -10 <= it <= 10
+
+test "floats give what fractions give, to rounding, at any scale" (
+  drawn: Drawn,
+  power: Near,
+  spacing_size: Magnitude,
+  seed: u64,
+) {
+  subject = drawn.stencil(each(1, 2)).over_h(power)
+  spacing = 0.7 * F64(2.0).powi(100 * spacing_size)
+  sample_size = F64(2.0).powi(each(-1000, 0, 1000))
+  shape = shape_for(subject, [2, 1])
+  samples = noise(shape, seed).values.map(value => rounded(value) * sample_size)
+
+  weights = subject.weights_at(exact(spacing))
+  if weights.any(((_, weight)) => weight.to_float() is none) {
+    expect subject.apply(Grid.new(shape, samples), spacing) fails :not_finite
+    return
+  }
+
+  // Each product and each sum may round by a share of its size, or by the smallest float there is.
+  largest = exact(samples.map(sample => sample.abs()).max() else 0.0)
+  var size = Fraction(0)
+  for (_, weight) in weights { size = size.add(weight.abs().mul(largest)) }
+
+  // A sum that's too large for a float overflows, as in any float arithmetic.
+  if size.mul("2").to_float() is none { return }
+  margin = F64(weights.size + 2) * (F64.epsilon() * rounded(size) + 4.0 * F64.from_bits(1))
+
+  found = subject.apply(Grid.new(shape, samples), spacing).values
+  expected = subject.apply(Grid.new(shape, samples.map(exact)), exact(spacing)).values
+  expect found.size == expected.size
+  for at, value in found { expect (value - rounded(expected[at])).abs() <= margin }
+}
+
+fn exact(number: F64) -> Fraction { Fraction.from_float(number) else panic("it's finite") }
+fn rounded(number: Fraction) -> F64 { number.to_float() else panic("it fits in a float") }
 
 test "applying gives the plain sum, wherever its samples exist" (
   drawn: Drawn,
