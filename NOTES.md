@@ -23,5 +23,6 @@
 - A one-sided version keeps the derivative and the order of accuracy, but not the error terms, even those that were put there on purpose, such as added damping.
 - `apply` keeps each point's coordinates, and gives a value wherever all the samples exist, even outside the grid for a shifted stencil. A grid that's too small gives an empty one.
 - The spacing has to be positive. Samples that are NaN or infinite spread as they do in any float arithmetic.
+- On a grid of floats, a weight that's too large for a float is refused, and one that's too small for a float still counts in full.
 - A wave's factor keeps a float's precision however long the wave is.
 - Offsets, orders and powers of h are Ints, and a result that would overflow one is refused. Only time and memory limit the size of anything else.

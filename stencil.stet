@@ -27,6 +27,7 @@ import ./src/scalar
 import ./src/region { Region, Span }
 import ./src/taylor
 import ./src/trigonometry
+import ./src/weight { Weight }
 
 pub type Fraction = fraction.Fraction
 pub trait Scalar = scalar.Scalar

@@ -70,6 +70,11 @@ pub fn Fraction.parse(text: Str) -> Fraction? {
 // Returns the nearest float, or none if the fraction is too large for one.
 pub fn Fraction.to_float(self) -> F64? { @numerator.divide_to_float(@denominator) }
 
+// Unless the fraction is zero, its size is within a factor of 2 of 2 to this power.
+internal fn Fraction.binary_exponent(self) -> Int {
+  @numerator.magnitude.bit_length() - @denominator.magnitude.bit_length()
+}
+
 pub fn Fraction.is_zero(self) -> Bool { @numerator.is_zero() }
 
 // Returns -1, 0 or 1.

@@ -183,7 +183,7 @@ fn Stencil.apply_within<T: Scalar>(
   taps = @weights_at(h).map(
     ((offset, weight)) => (
       input.region.index_of(polynomial.moved(part.first(), offset)) else panic("the stencil fits"),
-      T.nearest(weight) else fail Problem.not_finite,
+      Weight<T>.rounded(weight) else fail Problem.not_finite,
     )
   )
 
@@ -193,13 +193,7 @@ fn Stencil.apply_within<T: Scalar>(
   for row, output_row in part.rows_in(output.region) {
     for (index, weight) in taps {
       (to, from) = (first + output_row, index + input_rows[row])
-      add_scaled(edit output.values[to..to + size], input.values[from..from + size], weight)
+      weight.add_products(edit output.values[to..to + size], input.values[from..from + size])
     }
   }
-}
-
-simd fn add_scaled<T: Scalar>(edit sums: [T], samples: [T], weight: T) {
-  require sums.size == samples.size
-
-  for at in 0..sums.size { sums[at] = sums[at].plus_product(weight, samples[at]) }
 }

@@ -63,8 +63,7 @@ fn independent(phasors: [Phasor], component: Component) -> List<Phasor> {
 fn on_unit_circle(angle: Fraction, component: Component, bits: Size) -> Integer {
   // The angle is halved until its series converges quickly. Each squaring that undoes that loses a
   // bit.
-  halvings =
-    max(0, angle.numerator.magnitude.bit_length() - angle.denominator.magnitude.bit_length() + 2)
+  halvings = max(0, angle.binary_exponent() + 2)
   scale = bits + guard_bits + halvings
   var point = exp_i(quotient(angle.numerator.shl(scale - halvings), angle.denominator), scale)
   for _ in 0..halvings { point = point.squared(scale) }

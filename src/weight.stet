@@ -1,0 +1,37 @@
+// Multiplying a grid's samples by an exact weight.
+
+import ./fraction { Fraction }
+import ./integers
+import ./scalar { Scalar }
+
+// Below 2^-1022, a float loses digits and then becomes zero.
+const shrink_bits = 1022
+
+// A weight that's too small for a float still matters on large samples. So it's kept as two
+// factors, and the samples are multiplied by `shrink` first.
+pub type Weight<T: Scalar> { factor: T, shrink: T? }
+
+// Returns none if the weight is too large for the type.
+pub fn Weight.rounded(exact: Fraction) -> Weight<T>? {
+  if exact.binary_exponent() > -shrink_bits {
+    return Weight { factor: try T.nearest(exact), shrink: none }
+  }
+
+  grown = Fraction.from_integers(exact.numerator.shl(shrink_bits), exact.denominator)
+  shrink = Fraction.from_integers(integers.one, integers.one.shl(shrink_bits))
+  Weight { factor: try T.nearest(grown), shrink: try T.nearest(shrink) }
+}
+
+pub fn Weight.add_products(self, edit sums: [T], samples: [T]) {
+  if @shrink is some(shrink) {
+    add_scaled(edit sums, samples.map(sample => T.zero().plus_product(shrink, sample)), @factor)
+  } else {
+    add_scaled(edit sums, samples, @factor)
+  }
+}
+
+simd fn add_scaled<T: Scalar>(edit sums: [T], samples: [T], weight: T) {
+  require sums.size == samples.size
+
+  for at in 0..sums.size { sums[at] = sums[at].plus_product(weight, samples[at]) }
+}
