@@ -1,5 +1,5 @@
 import math { pi }
-import stencil { Complex, Grid, Stencil }
+import stencil { Complex, Fraction, Grid, Stencil }
 import ./helpers {
   Drawn, backward, curvature, extent, forward, laplacian, most_dimensions, shape_for, slope,
 }
@@ -64,6 +64,26 @@ test "a forward difference is half a step ahead, and a little weak" {
   effect = forward().over_h(each(-1, 0, 2)).effect_on_wave([2.0], 0.25)
   expect is_close(effect.phase_error(), 0.25)
   expect is_close(effect.amplitude_ratio(), F64(0.25).sin() / 0.25)
+}
+
+test "a wave's strength and phase don't depend on the unit of length" {
+  spacing = each(1.0, 1e160, 3e161, 1e200)
+  effect = forward().compose(forward()).effect_on_wave([0.5 / spacing], spacing)
+  expect is_close(effect.amplitude_ratio(), (F64(0.25).sin() / 0.25).powi(2))
+  expect is_close(effect.phase_error(), 0.5)
+}
+
+test "they're right on the longest waves" {
+  k = each(1e-100, 1e-161, 1e-300)
+  effect = forward().compose(forward()).effect_on_wave([k], 1.0)
+  expect is_close(effect.amplitude_ratio(), 1.0) and is_close(effect.phase_error(), k)
+}
+
+test "they're right on the largest factors" {
+  // Both parts of the factor fit in a float, but its size doesn't.
+  huge = Fraction.from_float(1.5e308) else panic("it's finite")
+  effect = Stencil.identity(1).add(slope()).scale(huge).effect_on_wave([1.0], 1e-20)
+  expect is_close(effect.amplitude_ratio(), 1.0)
 }
 
 test "a wave that the derivative removes has nothing to compare with" {
