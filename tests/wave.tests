@@ -86,6 +86,34 @@ test "they're right on the largest factors" {
   expect is_close(effect.amplitude_ratio(), 1.0)
 }
 
+test "they compare the factor with the ideal, however the stencil is scaled" (
+  drawn: Drawn,
+  eighths: [i8; most_dimensions],
+) {
+  dimensions = each(1..=most_dimensions)
+  subject = drawn.stencil(dimensions)
+  k = List.filled_by(dimensions, axis => F64(eighths[axis]) / 8.0)
+  plain = subject.effect_on_wave(k, 0.5)
+  (factor, ideal) = (plain.factor, plain.ideal)
+
+  root = Fraction.from_float(each(1.0, 1e130, -1e-130, 1e-160, 1e-300)) else panic("it's finite")
+  scaled = subject.scale(root.mul(root.abs())).effect_on_wave(k, 0.5)
+  if ideal.abs() == 0.0 {
+    expect scaled.amplitude_ratio() is none
+  } else {
+    expect is_close(scaled.amplitude_ratio(), factor.abs() / ideal.abs())
+  }
+
+  if ideal.abs() == 0.0 or factor.abs() == 0.0 {
+    expect scaled.phase_error() is none
+  } else {
+    // Angles that differ by a whole turn are the same.
+    expect scaled.phase_error() is some(error)
+      and error.abs() <= pi
+      and ((ideal.angle() + error - factor.angle()) / 2.0).sin().abs() < 1e-14
+  }
+}
+
 test "a wave that the derivative removes has nothing to compare with" {
   effect = each(slope().along(0, 2), Stencil.zero(2)).effect_on_wave([0.0, 1.0], 1.0)
   expect effect.factor.abs() == 0.0
