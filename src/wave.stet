@@ -10,27 +10,16 @@ pub fn Complex.abs(self) -> F64 { @real.hypot(@imaginary) }
 pub fn Complex.angle(self) -> F64 { @imaginary.atan2(@real) }
 
 // A stencil multiplies the wave e^(i k.x) by `factor`. The derivative that it approximates, with
-// any leftover power of h, would multiply it by `ideal`.
-pub data WaveEffect { factor: Complex, ideal: Complex }
+// any leftover power of h, would multiply it by `ideal`. There's no comparison if the ideal is
+// exactly zero.
+pub data WaveEffect { factor: Complex, ideal: Complex, comparison: Comparison? }
+pub data Comparison { amplitude_ratio: F64, phase_error: F64? }
 
 // Returns how strong the result is, where 1 is ideal. It's none if the ideal is zero.
-pub fn WaveEffect.amplitude_ratio(self) -> F64? {
-  if @ideal.abs() == 0.0 { none } else { @factor.abs() / @ideal.abs() }
-}
+pub fn WaveEffect.amplitude_ratio(self) -> F64? { @comparison?.amplitude_ratio }
 
 // Returns how many radians the result's phase is ahead of the ideal's. It's none if either is zero.
-pub fn WaveEffect.phase_error(self) -> F64? {
-  size = @ideal.abs()
-  if size == 0.0 or @factor.abs() == 0.0 { return none }
-
-  (cosine, sine) = (@ideal.real / size, @ideal.imaginary / size)
-  turned_back = Complex {
-    real: @factor.real * cosine + @factor.imaginary * sine,
-    imaginary: @factor.imaginary * cosine - @factor.real * sine,
-  }
-
-  turned_back.angle()
-}
+pub fn WaveEffect.phase_error(self) -> F64? { (try @comparison).phase_error }
 
 // `wavenumbers` has the wave's radians per unit of length along each axis.
 pub fn Stencil.effect_on_wave(self, wavenumbers: [F64], spacing: F64) -> WaveEffect fails Problem {
@@ -40,12 +29,19 @@ pub fn Stencil.effect_on_wave(self, wavenumbers: [F64], spacing: F64) -> WaveEff
 
   phasors = @weights_at(h)
     .map(((offset, weight)) => trigonometry.Phasor { weight, angle: dot(k, offset).mul(h) })
+  factor = Unrounded {
+    real: trigonometry.sum(phasors, :real),
+    imaginary: trigonometry.sum(phasors, :imaginary),
+  }
+
+  ideal = @ideal_factor(k, h)
   WaveEffect {
-    factor: nearest_complex(
-      trigonometry.sum(phasors, :real),
-      trigonometry.sum(phasors, :imaginary),
-    ),
-    ideal: @ideal_factor(k, h),
+    factor: factor.rounded() else fail :not_finite,
+    ideal: ideal.rounded() else fail :not_finite,
+    comparison: factor.div(ideal).map(quotient => Comparison {
+      amplitude_ratio: quotient.abs(),
+      phase_error: quotient.angle(),
+    }),
   }
 }
 
@@ -56,9 +52,9 @@ fn dot(k: [Fraction], offset: [Int]) -> Fraction {
 }
 
 // Each derivative along an axis multiplies the wave by i times that axis's wavenumber.
-fn Stencil.ideal_factor(self, k: [Fraction], h: Fraction) -> Complex fails Problem {
+fn Stencil.ideal_factor(self, k: [Fraction], h: Fraction) -> Unrounded fails Problem {
   series = @series_start()
-  leading = series.first() else return Complex { real: 0.0, imaginary: 0.0 }
+  leading = series.first() else return Unrounded { real: "0", imaginary: "0" }
 
   var real = Fraction(0), imaginary = Fraction(0)
   for partial in leading.derivative.partials() {
@@ -72,12 +68,32 @@ fn Stencil.ideal_factor(self, k: [Fraction], h: Fraction) -> Complex fails Probl
     }
   }
 
-  nearest_complex(real, imaginary)
+  Unrounded { real, imaginary }
 }
 
-fn nearest_complex(real: Fraction, imaginary: Fraction) -> Complex fails Problem {
-  Complex {
-    real: real.to_float() else fail :not_finite,
-    imaginary: imaginary.to_float() else fail :not_finite,
+// A factor and its ideal are compared before they're rounded, since both may be too small for a
+// float when their quotient isn't.
+data Unrounded { real: Fraction, imaginary: Fraction }
+
+// Returns none if a part is too large for a float.
+fn Unrounded.rounded(self) -> Complex? {
+  Complex { real: try @real.to_float(), imaginary: try @imaginary.to_float() }
+}
+
+// Returns none if `other` is zero.
+fn Unrounded.div(self, other: Unrounded) -> Unrounded? {
+  square = other.real.mul(other.real).add(other.imaginary.mul(other.imaginary))
+  Unrounded {
+    real: try @real.mul(other.real).add(@imaginary.mul(other.imaginary)).div(square),
+    imaginary: try @imaginary.mul(other.real).sub(@real.mul(other.imaginary)).div(square),
   }
+}
+
+fn Unrounded.abs(self) -> F64 { @rounded().map(number => number.abs()) else F64.infinity() }
+
+// Returns none for zero.
+fn Unrounded.angle(self) -> F64? {
+  size = @real.abs().add(@imaginary.abs())
+  direction = Unrounded { real: try @real.div(size), imaginary: try @imaginary.div(size) }
+  (direction.rounded() else panic("neither part is larger than 1")).angle()
 }

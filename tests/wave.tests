@@ -114,6 +114,17 @@ test "they compare the factor with the ideal, however the stencil is scaled" (
   }
 }
 
+test "a reversed wave is half a turn ahead" {
+  expect slope().effect_on_wave([each(4.0, -4.0)], 1.0).phase_error() == pi
+}
+
+test "a ratio that's too large for a float is infinite" {
+  // The wave runs almost along y, where there's only the error term.
+  damped = slope().along(0, 2).add(curvature().along(1, 2).over_h(-1))
+  effect = damped.effect_on_wave([1e-320, 1.0], 1.0)
+  expect effect.amplitude_ratio() == F64.infinity() and is_close(effect.phase_error(), pi / 2.0)
+}
+
 test "a wave that the derivative removes has nothing to compare with" {
   effect = each(slope().along(0, 2), Stencil.zero(2)).effect_on_wave([0.0, 1.0], 1.0)
   expect effect.factor.abs() == 0.0
