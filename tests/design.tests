@@ -82,6 +82,10 @@ test "extreme requests are answered at once" {
   expect Stencil.approximating(Derivative.partial([1]), [[least], [0], [most]], 2).terms().size == 3
 }
 
+test "an empty box is listed at once, however long its other axes are" {
+  expect box([0, 0], [1 << 40, -1]).is_empty()
+}
+
 test "a malformed request is refused" {
   expect Stencil.approximating(Derivative.laplacian(2), [[0]], 1) fails :dimensions_differ(2, 1)
   expect Stencil.approximating(Derivative.laplacian(1).scale("0"), [[0]], 1) fails :zero_derivative
