@@ -86,6 +86,30 @@ test "an empty box is listed at once, however long its other axes are" {
   expect box([0, 0], [1 << 40, -1]).is_empty()
 }
 
+test "so is any box that's empty along any axis" (
+  low: [Int; most_dimensions],
+  high: [Int; most_dimensions],
+) {
+  axis = each(0..most_dimensions)
+  var from = low.list(), to = high.list()
+  if from[axis] < to[axis] { swap(edit from[axis], edit to[axis]) }
+  if from[axis] > to[axis] { expect box(from, to).is_empty() }
+}
+
+test "a box lists each offset between its corners once, in order" (low: Point, high: Point) {
+  dimensions = each(1..=most_dimensions)
+  offsets = box(cut(low, dimensions), cut(high, dimensions))
+  var count = 1
+  for axis in 0..dimensions {
+    count *= max(high[axis] - low[axis] + 1, 0)
+    expect offsets.all(
+      offset => offset.size == dimensions and low[axis] <= offset[axis] <= high[axis]
+    )
+  }
+
+  expect offsets.size == count and offsets.is_sorted() and Set.of(offsets).size == count
+}
+
 test "a malformed request is refused" {
   expect Stencil.approximating(Derivative.laplacian(2), [[0]], 1) fails :dimensions_differ(2, 1)
   expect Stencil.approximating(Derivative.laplacian(1).scale("0"), [[0]], 1) fails :zero_derivative
