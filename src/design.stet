@@ -35,6 +35,11 @@ pub fn Stencil.approximating(
 pub fn box(low: [Int], high: [Int]) -> List<List<Int>> fails Problem {
   check_dimensions(low.size, high.size)
 
+  // An empty box's other axes may be too long to list.
+  for axis in 0..low.size {
+    if low[axis] > high[axis] { return [] }
+  }
+
   var offsets: List<List<Int>> = [[]]
   for axis in 0..low.size {
     var longer = List<List<Int>>()
