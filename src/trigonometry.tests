@@ -1,0 +1,38 @@
+// A float's last bits can't show how much margin there is, so these look at the unrounded numbers.
+
+// Sums the plain series of the cosine or the sine, in exact fractions, to within about 2^-400.
+fn series(angle: Fraction, component: Component) -> Fraction {
+  var total = Fraction(0), term = Fraction(1), degree = 0
+  while not term.is_zero() and term.binary_exponent() > -402 {
+    if (degree % 2 == 0) == (component is :real) {
+      total = if degree % 4 < 2 { total.add(term) } else { total.sub(term) }
+    }
+
+    degree += 1
+    term = term.mul(angle).mul(Fraction(1, degree))
+  }
+
+  total
+}
+
+fn half_to_the(power: Size) -> Fraction {
+  Fraction.from_integers(integers.one, integers.one.shl(power))
+}
+
+fn is_within(found: Fraction, expected: Fraction, margin: Fraction) -> Bool {
+  found.sub(expected).abs().sub(margin).sign() <= 0
+}
+
+test "a sine or a cosine is within 2 of its last place" {
+  angle = Fraction(each(-170, -22, -1, 0, 1, 2, 3, 5, 11, 44, 100), 7)
+  (component, bits) = (each(Component.all), each(128, 256))
+  found = Fraction.from_integers(on_unit_circle(angle, component, bits), integers.one.shl(bits))
+  expect is_within(found, series(angle, component), half_to_the(bits - 1))
+}
+
+test "a sum is right to 64 bits, however many of its bits cancel" {
+  angle = half_to_the(each(0..110)).mul("9/7")
+  found = sum([Phasor { weight: "1", angle }, Phasor { weight: "-1", angle: "0" }], :real)
+  expected = series(angle, :real).sub("1")
+  expect is_within(found, expected, expected.abs().mul(half_to_the(64)))
+}
