@@ -40,6 +40,10 @@ test "only a stencil that reads just its center is exact" {
   expect Stencil.zero(2).analyze() fails :zero_stencil
 }
 
+test "a second power of h is an error, even at the center" {
+  expect "{Stencil.identity(1).add(Stencil.identity(1).over_h(-1)).analyze()}" == "1 + (1) h + ..."
+}
+
 test "many dimensions are analyzed" {
   var sum = Stencil.zero(30)
   for axis in 0..30 { sum = sum.add(curvature().along(axis, 30)) }

@@ -1,5 +1,5 @@
 import stencil { Derivative, Room, Shortfall, Stencil, box }
-import ./helpers { Drawn, curvature, laplacian, most_dimensions, slope }
+import ./helpers { Drawn, Near, curvature, laplacian, most_dimensions, slope }
 import ./model
 
 const first_point = Room { before: 0 }
@@ -43,12 +43,39 @@ test "a grid that's too short for the accuracy is refused" {
   expect laplacian().one_sided([first_point]) fails :dimensions_differ(2, 1)
 }
 
+test "an edge version doesn't keep a part that shrinks with h as fast as the error" {
+  // These are steps of the heat equation, whose time step is h^2 / 4 and then just 1/4.
+  identity = Stencil.identity(1)
+  change = curvature().scale("1/4")
+  expect identity.add(change.over_h(-2)).one_sided([first_point]) == identity
+  expect identity.add(change).one_sided([first_point])
+    == identity.add(change.one_sided([first_point]))
+}
+
 test "the most distant sample is brought in" {
   distant = Stencil.identity(1).shift([Int.min_value()])
   expect distant.one_sided([first_point]) == Stencil.identity(1)
 }
 
 type Side = Int where 0 <= it <= 4
+
+test "a side with no edge is the same as one whose edge is far away" (
+  drawn: Drawn,
+  power: Near,
+  before: [Side?; most_dimensions],
+  after: [Side?; most_dimensions],
+) {
+  dimensions = each(1..=most_dimensions)
+  subject = drawn.stencil(dimensions).over_h(power)
+  open = List.filled_by(dimensions, axis => Room { before: before[axis], after: after[axis] })
+  wide = open.map(room => Room { before: room.before else 100, after: room.after else 100 })
+  expected = subject.one_sided(wide) catch :too_few_points(shortfall) {
+    expect subject.one_sided(open) fails :too_few_points(same) and same == shortfall
+    return
+  }
+
+  expect subject.one_sided(open) == expected
+}
 
 test "an edge version stays inside and keeps the series, or else none could" (
   drawn: Drawn,
