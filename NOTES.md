@@ -1,28 +1,31 @@
 # Notes
 
 ## Open questions
-- **Should an edge version keep terms that shrink with h on purpose?** Here they count as error, and may be changed or dropped without a warning. At an edge, a heat step whose time step is h^2 / 4 becomes plain f[0], and so does the smoother [1/4, 1/2, 1/4]. The alternative is to let the caller ask for a higher accuracy at the edge than the stencil's own.
-- **Should a simulation be able to keep its edge versions between steps?** Here `apply_with_edges` derives and checks them again on each call. For an eighth-order Laplacian on a grid of 50^3, that takes about 0.35 s where `apply` takes 1 ms, and for that Laplacian composed with itself about 40 s. The alternative is a new value that's prepared once for a shape and a spacing.
-- **Where does the grid's spacing go?** SPEC.md doesn't say. Here each weight carries a power of a symbolic spacing h, so that the sum of a slope and a curvature is reported as that sum, and not as a slope with a large error.
-- **May each axis have its own spacing?** Here all axes share one h. For stretched cells, scale each axis's stencil by the ratio. The report is then in the stretched coordinates.
-- **What if the offsets allow more accuracy than was asked for?** Here the wanted accuracy is a minimum, and the answer is as accurate as the offsets allow.
+None.
 
 ## Rules that must always hold
 1. My weights are never rounded: adding, scaling, shifting and composing are exact.
 2. Away from edges, applying a composed stencil gives what applying its parts in turn gives.
 3. The accuracy that I'm told comes from the first error term that is exactly nonzero, however small it is.
 4. A stencil that I ask for approximates my derivative, from my offsets, at least as accurately as I wanted. I'm refused if no such stencil exists, and only then.
-5. An edge version never reads outside my grid, and approximates the same derivative at least as accurately.
+5. An edge version never reads outside my grid, approximates the same derivative at least as accurately, and keeps every term that I asked it to keep. I'm refused only if no version could.
 6. The effect on a wave that I'm told is what applying the stencil does to that wave.
+7. A prepared stencil gives just what applying it with edges gives, however often I use it.
 
 ## Other rules
+- Each weight carries a power of the symbol h, so the sum of a slope and a curvature is reported as that sum, and not as a slope with a large error.
+- All axes share one h. For stretched cells, scale each axis's stencil by the ratio. The report is then in the stretched coordinates.
+- A wanted accuracy is a minimum, and the answer is as accurate as the offsets allow.
 - Accuracy is measured at the offset 0. A shifted central difference approximates the same derivative, but only to first order.
 - A stencil that reads only its own point, with one power of h, is exact, and has no error term or order of accuracy. In (1 + h) f[0], the h counts as an error.
 - The zero stencil has no analysis, and a request for the zero derivative is refused.
 - A repeated offset adds its weights in a written stencil, and counts once in a request.
 - If several stencils are equally accurate on the offsets, the answer is the one that's exact on further monomials, lowest degree and earliest axis first. A 3 by 3 square gives the five-point Laplacian.
-- A stencil that already fits its room is its own one-sided version. Otherwise that version may reach further inward than the original does.
-- A one-sided version keeps the derivative and the order of accuracy, but not the error terms, even those that were put there on purpose, such as added damping.
+- A stencil that already fits its room is its own one-sided version, whatever the edge order. Otherwise that version may reach further inward than the original does.
+- If a stencil's series starts at h^p, a one-sided version keeps every term before h^(p + n), where n is the higher of the edge order and the stencil's accuracy. Later terms may change, even those that were put there on purpose, such as added damping.
+- A room that's too small is refused with that n as `wanted`. `best` is the highest order that the room can keep, or none if it can't keep the first term.
+- If a grid is too small for an edge order above the stencil's accuracy, `best` is the highest order that all of its points can keep. With a lower order or none, it's that of the first point that's refused.
+- Whatever `apply_with_edges` would refuse for a shape and a spacing is refused when a stencil is prepared for them. After that, only a grid of another shape is refused. A grid may start at any point, and keeps its coordinates.
 - `apply` keeps each point's coordinates, and gives a value wherever all the samples exist, even outside the grid for a shifted stencil. A grid that's too small gives an empty one.
 - The spacing has to be positive. Samples that are NaN or infinite spread as they do in any float arithmetic.
 - On a grid of floats, a weight that's too large for a float is refused, and one that's too small for a float still counts in full.
