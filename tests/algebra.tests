@@ -17,6 +17,13 @@ test "a stencil prints as its formula" {
   expect "{Stencil.zero(3)}" == "0"
 }
 
+test "a minus after another power of h takes the place of the plus" {
+  center = Stencil.identity(1)
+  expect "{center.over_h(-1).sub(center)}" == "(f[0]) h - f[0]"
+  expect "{center.over_h(-1).add(Stencil.line(0, ["-1", "2"]))}" == "(f[0]) h - f[0] + 2 f[1]"
+  expect "{center.sub(center.shift([1]).over_h(1))}" == "f[0] + (-f[1]) / h"
+}
+
 test "repeated offsets add up, and zero weights are dropped" {
   written = Stencil.of([([1], "1/3"), ([0], "0"), ([1], "1/6"), ([2], "1"), ([2], "-1")])
   expect written.terms() == [Term { offset: [1], weight: "1/2" }]
