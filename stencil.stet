@@ -276,10 +276,8 @@ fn on_axis(coordinate: Int, axis: Int, dimensions: Dimensions) -> List<Int> {
 // A stencil prints as its formula, such as "(f[-1] - 2 f[0] + f[1]) / h^2".
 pub Stencil is Shown {
   fn text(self) -> Text {
-    if @is_zero() { return "0" }
-
     terms = @terms()
-    terms.chunks_by(term => term.over_h).map(layer_text).join(" + ")
+    notation.added(terms.chunks_by(term => term.over_h).map(layer_text))
   }
 }
 

@@ -4,12 +4,17 @@ import ./fraction { Fraction }
 
 // Writes multiples of some symbols, as in "a - 1/2 b". An empty symbol stands for 1.
 pub fn sum(multiples: [(Fraction, Text)]) -> Text {
-  if multiples.is_empty() { return "0" }
+  added(multiples.map(((coefficient, symbol)) => multiple(coefficient, symbol)))
+}
+
+// Writes the sum of some formulas. One that begins with a minus needs no plus before it.
+pub fn added(formulas: [Text]) -> Text {
+  if formulas.is_empty() { return "0" }
 
   var text = ""
-  for at, (coefficient, symbol) in multiples {
-    text.add(sign(at == 0, coefficient.sign() < 0))
-    text.add(multiple(coefficient.abs(), symbol))
+  for at, formula in formulas {
+    text.add(sign(at == 0, formula.starts_with("-")))
+    text.add(formula.trim_prefix("-"))
   }
 
   text
@@ -24,6 +29,7 @@ table sign(is_first: Bool, is_negative: Bool) -> Str {
 
 fn multiple(amount: Fraction, symbol: Str) -> Text {
   if symbol.is_empty() { return "{amount}" }
+  if amount == Fraction(-1) { return "-{symbol}" }
   if amount == Fraction(1) { symbol } else { "{amount} {symbol}" }
 }
 
