@@ -1,5 +1,5 @@
 import stencil { Derivative, Room, Shortfall, Stencil, box }
-import ./helpers { Drawn, Near, curvature, laplacian, most_dimensions, slope }
+import ./helpers { Drawn, EdgeOrder, Near, curvature, laplacian, most_dimensions, slope }
 import ./model
 
 const first_point = Room { before: 0 }
@@ -62,6 +62,7 @@ type Side = Int where 0 <= it <= 4
 test "a side with no edge is the same as one whose edge is far away" (
   drawn: Drawn,
   power: Near,
+  order: EdgeOrder,
   before: [Side?; most_dimensions],
   after: [Side?; most_dimensions],
 ) {
@@ -69,12 +70,13 @@ test "a side with no edge is the same as one whose edge is far away" (
   subject = drawn.stencil(dimensions).over_h(power)
   open = List.filled_by(dimensions, axis => Room { before: before[axis], after: after[axis] })
   wide = open.map(room => Room { before: room.before else 100, after: room.after else 100 })
-  expected = subject.one_sided(wide) catch :too_few_points(shortfall) {
-    expect subject.one_sided(open) fails :too_few_points(same) and same == shortfall
+  edge_order = each(1, order)
+  expected = subject.one_sided(wide, edge_order) catch :too_few_points(shortfall) {
+    expect subject.one_sided(open, edge_order) fails :too_few_points(same) and same == shortfall
     return
   }
 
-  expect subject.one_sided(open) == expected
+  expect subject.one_sided(open, edge_order) == expected
 }
 
 test "an edge version stays inside and keeps the series, or else none could" (

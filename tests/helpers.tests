@@ -8,7 +8,12 @@ pub fn backward() -> Stencil { Stencil.line(-1, ["-1", "1"]).over_h(1) }
 pub fn slope() -> Stencil { Stencil.line(-1, ["-1/2", "0", "1/2"]).over_h(1) }
 pub fn curvature() -> Stencil { Stencil.line(-1, ["1", "-2", "1"]).over_h(2) }
 pub fn laplacian() -> Stencil { curvature().along(0, 2).add(curvature().along(1, 2)) }
+pub fn smoother() -> Stencil { Stencil.line(-1, ["1/4", "1/2", "1/4"]) }
 
+// A time step that moves a profile by half a cell.
+pub fn lax_wendroff() -> Stencil { Stencil.line(-1, ["3/8", "3/4", "-1/8"]) }
+
+pub type EdgeOrder = Int where 1 <= it <= 5
 pub type Near = Int where -2 <= it <= 2
 pub type Few = Int where 0 <= it <= 2
 

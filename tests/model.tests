@@ -60,6 +60,21 @@ pub fn is_possible(partials: [Partial], points: [List<Int>], accuracy: Int) -> B
   })
 }
 
+// Whether any weights on these points have the same series as the terms, before h^h_power.
+pub fn can_keep(terms: [Term], points: [List<Int>], h_power: Int) -> Bool {
+  terms.group_by(term => term.over_h).all((over_h, layer) => {
+    var rows = List<List<Fraction>>()
+    for degree in 0..h_power + over_h {
+      wanted = series_term(layer, degree - over_h)
+      for orders in orders_of_degree(layer[0].offset.size, degree) {
+        rows.push(condition(wanted, points, orders))
+      }
+    }
+
+    can_all_hold(rows, points.size)
+  })
+}
+
 // Returns the terms that NOTES.md says a request gets. It goes through every monomial in turn, and
 // makes the weights exact on it unless the earlier ones have settled what they give there.
 pub fn preferred_terms(partials: [Partial], points: [List<Int>]) -> List<Term> {
