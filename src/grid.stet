@@ -40,21 +40,27 @@ pub fn Stencil.apply<T: Scalar>(self, grid: Grid<T>, spacing: T) -> Grid<T> fail
 }
 
 // Applies the stencil at every point of the grid, using its one-sided versions near the edges. It
-// fails with `too_few_points` if the grid is too small for those to keep the accuracy.
-pub fn Stencil.apply_with_edges<T: Scalar>(self, grid: Grid<T>, spacing: T) -> Grid<T>
-    fails Problem {
+// fails with `too_few_points` if the grid is too small for those to keep the accuracy, or the
+// edge order if that's higher.
+pub fn Stencil.apply_with_edges<T: Scalar>(
+  self,
+  grid: Grid<T>,
+  spacing: T,
+  edge_order: Accuracy = 1,
+) -> Grid<T> fails Problem {
   check_dimensions(@dimensions(), grid.region.spans.size)
   h = exact_spacing(spacing)
   if grid.region.is_empty() { return grid }
 
   zones = List.filled_by(@dimensions(), axis => @zones(axis, grid.region.spans[axis]))
+  @check_zones(zones, edge_order)
   choices = Region.of_shape(zones.map(along_axis => along_axis.size))
   var output = Grid { region: grid.region, values: List.filled(grid.values.size, T.zero()) }
   for index in 0..choices.count() {
     choice = choices.point_at(index)
     chosen = List.filled_by(zones.size, axis => zones[axis][choice[axis]])
     part = Region { spans: chosen.map(zone => zone.span) }
-    @one_sided(chosen.map(zone => zone.room)).apply_within(part, grid, h, edit output)
+    @one_sided(chosen.map(zone => zone.room), edge_order).apply_within(part, grid, h, edit output)
   }
 
   output
@@ -80,6 +86,18 @@ fn Stencil.zones(self, axis: Int, whole: Span) -> List<Zone> {
   }
 
   zones
+}
+
+// A caller whose edge order is refused may ask for `best` instead, so every zone has to be able to
+// keep that. The stencil's own accuracy can't be lowered, and is left for `one_sided` to refuse.
+fn Stencil.check_zones(self, zones: [List<Zone>], edge_order: Accuracy) fails Problem {
+  if edge_order == 1 or @is_zero() { return }
+
+  analysis = @analyze()
+  if analysis.accuracy() is some(accuracy) and edge_order > accuracy {
+    rooms = zones.map(along_axis => along_axis.map(zone => zone.room))
+    @check_rooms(rooms, analysis.h_power, edge_order)
+  }
 }
 
 // Gives h a value, which leaves a plain weight for each offset. That suits a loop or a matrix of

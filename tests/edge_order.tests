@@ -1,6 +1,7 @@
 import stencil { Fraction, Room, Shortfall, Stencil, box }
 import ./helpers {
-  Drawn, EdgeOrder, Few, Near, curvature, laplacian, lax_wendroff, most_dimensions, smoother,
+  Drawn, EdgeOrder, Few, Near, curvature, laplacian, lax_wendroff, most_dimensions, shortfall_of,
+  smoother,
 }
 import ./model
 
@@ -67,11 +68,6 @@ test "the most distant samples are brought in at any order" {
 
   expect shortfall_of(distant, [room], 4) == Shortfall { wanted: 4, best: 3 }
   expect distant.one_sided([Room { before: 1 << 40, after: 1 << 40 }]).terms().size == 1
-}
-
-fn shortfall_of(subject: Stencil, rooms: [Room], order: Int) -> Shortfall? {
-  _ = subject.one_sided(rooms, order) catch :too_few_points(shortfall) { return shortfall }
-  none
 }
 
 test "a version stays inside and keeps the order, or else no weights could" (

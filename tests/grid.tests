@@ -1,7 +1,7 @@
-import stencil { Fraction, Grid, Room, Stencil, box }
+import stencil { Fraction, Grid, Room, Shortfall, Stencil, box }
 import ./helpers {
-  Axis, Drawn, Near, Piece, Point, backward, curvature, cut, extent, forward, laplacian,
-  most_dimensions, noise, shape_for, slope,
+  Axis, Drawn, EdgeOrder, Near, Piece, Point, backward, curvature, cut, extent, forward, laplacian,
+  lax_wendroff, most_dimensions, noise, shape_for, shortfall_of, slope, smoother,
 }
 import ./model
 
@@ -163,13 +163,34 @@ test "with edges, a cubic's Laplacian is exact up to the corners" {
     == Grid.sampled([4, 5], point => F64(8 * point[0]))
 }
 
+test "with an edge order, a time step is whole at the edges" {
+  ramp = Grid.sampled([5], point => Fraction(point[0]))
+  expect "{lax_wendroff().apply_with_edges(ramp, "1", edge_order: 2).values}"
+    == "[-1/2, 1/2, 3/2, 5/2, 7/2]"
+
+  squares = Grid.sampled([5], point => Fraction(point[0].pow(2)))
+  expect "{smoother().apply_with_edges(squares, "1", edge_order: 3).values}"
+    == "[1/2, 3/2, 9/2, 19/2, 33/2]"
+}
+
+test "a refused edge order names the best that the whole grid can keep" {
+  // The first point lacks room only along the longer axis, where it could keep order 4.
+  upwind = forward().along(0, 2).add(backward().along(1, 2))
+  grid = noise([3, 5], 1)
+  wanted = each(3, 5, Int.max_value())
+  expect upwind.apply_with_edges(grid, "1", wanted) fails :too_few_points(shortfall)
+    and shortfall == Shortfall { wanted, best: 2 }
+  expect upwind.apply_with_edges(grid, "1", edge_order: 2) succeeds
+}
+
 test "with edges, each point gets the version for its own room" (
   drawn: Drawn,
+  order: EdgeOrder,
   width: Side,
   seed: u64,
 ) {
   grid = Stencil.identity(2).shift([3, -1]).apply(noise([width, 7], seed), "1")
-  expect_own_versions(drawn.stencil(2), grid)
+  expect_own_versions(drawn.stencil(2), grid, each(1, order))
 }
 
 // A stencil that's wide on every axis would need thousands of versions, so this one is a single
@@ -188,24 +209,27 @@ test "so does each point in any number of dimensions" (
   expect_own_versions(
     subject,
     Stencil.identity(dimensions).shift(cut(start, dimensions)).apply(grid, "1"),
+    edge_order: 1,
   )
 }
 
-fn expect_own_versions(subject: Stencil, grid: Grid<Fraction>) {
+fn expect_own_versions(subject: Stencil, grid: Grid<Fraction>, edge_order: Int) {
   first = grid.first()
   last = List.filled_by(first.size, axis => first[axis] + grid.shape()[axis] - 1)
   points = box(first, last)
-  applied = subject.apply_with_edges(grid, "2/3") catch :too_few_points(_) {
-    expect points.map(
-      point => subject.one_sided(rooms_at(point, first, last))
-    ) fails :too_few_points(_)
+  applied = subject.apply_with_edges(grid, "2/3", edge_order) catch :too_few_points(shortfall) {
+    refusals =
+      points.filter_map(point => shortfall_of(subject, rooms_at(point, first, last), edge_order))
+    is_higher = edge_order > (subject.analyze().accuracy() else edge_order)
+    expect shortfall
+      == if is_higher { refusals.min_by(refusal => refusal.best else 0) } else { refusals.first() }
     return
   }
 
   expect applied.first() == grid.first() and applied.shape() == grid.shape()
   for point in points {
-    expect applied.get(point)
-      == model.value_at(subject.one_sided(rooms_at(point, first, last)).terms(), grid, point)
+    version = subject.one_sided(rooms_at(point, first, last), edge_order)
+    expect applied.get(point) == model.value_at(version.terms(), grid, point)
   }
 }
 

@@ -1,7 +1,7 @@
 // Stencils for the tests to share, both familiar and generated.
 
 import random
-import stencil { Fraction, Grid, Stencil }
+import stencil { Fraction, Grid, Room, Shortfall, Stencil }
 
 pub fn forward() -> Stencil { Stencil.line(0, ["-1", "1"]).over_h(1) }
 pub fn backward() -> Stencil { Stencil.line(-1, ["-1", "1"]).over_h(1) }
@@ -67,4 +67,10 @@ pub fn shape_for(subject: Stencil, fits: [Int]) -> List<Int> {
 pub fn noise(shape: [Int], seed: u64) -> Grid<Fraction> {
   var rng = random.new(seed)
   Grid.sampled(shape, _ => Fraction(rng.below(2001) - 1000, rng.below(5) + 1))
+}
+
+// Returns none if the stencil has a version for the room.
+pub fn shortfall_of(subject: Stencil, rooms: [Room], order: Int) -> Shortfall? {
+  _ = subject.one_sided(rooms, order) catch :too_few_points(shortfall) { return shortfall }
+  none
 }
