@@ -35,34 +35,60 @@ pub fn Stencil.apply<T: Scalar>(self, grid: Grid<T>, spacing: T) -> Grid<T> fail
 
   region = @interior(grid.region)
   var output = Grid { region, values: List.filled(region.count(), T.zero()) }
-  if not region.is_empty() { @apply_within(region, grid, h, edit output) }
+  if not region.is_empty() {
+    @pass_over<T>(region, grid.region, region, h).run(grid, edit output)
+  }
+
   output
 }
 
 // Applies the stencil at every point of the grid, using its one-sided versions near the edges. It
 // fails with `too_few_points` if the grid is too small for those to keep the accuracy, or the
-// edge order if that's higher.
+// edge order if that's higher. For more than one grid, `prepare` derives the versions just once.
 pub fn Stencil.apply_with_edges<T: Scalar>(
   self,
   grid: Grid<T>,
   spacing: T,
   edge_order: Accuracy = 1,
 ) -> Grid<T> fails Problem {
-  check_dimensions(@dimensions(), grid.region.spans.size)
-  h = exact_spacing(spacing)
-  if grid.region.is_empty() { return grid }
+  @prepare(grid.shape(), spacing, edge_order).apply(grid)
+}
 
-  zones = List.filled_by(@dimensions(), axis => @zones(axis, grid.region.spans[axis]))
+// A stencil and its one-sided versions, ready for any grid of one shape.
+pub type Prepared<T: Scalar> { pub readonly shape: List<Int>, passes: List<Pass<T>> }
+
+// Does all the work of `apply_with_edges` that doesn't depend on the samples, and refuses whatever
+// that would for this shape.
+pub fn Stencil.prepare<T: Scalar>(
+  self,
+  shape: [Int],
+  spacing: T,
+  edge_order: Accuracy = 1,
+) -> Prepared<T> fails Problem {
+  whole = Region.of_shape(shape)
+  check_dimensions(@dimensions(), shape.size)
+  h = exact_spacing(spacing)
+  if whole.is_empty() { return Prepared { shape, passes: [] } }
+
+  zones = List.filled_by(@dimensions(), axis => @zones(axis, whole.spans[axis]))
   @check_zones(zones, edge_order)
   choices = Region.of_shape(zones.map(along_axis => along_axis.size))
-  var output = Grid { region: grid.region, values: List.filled(grid.values.size, T.zero()) }
-  for index in 0..choices.count() {
+  passes = List.filled_by(choices.count(), index => {
     choice = choices.point_at(index)
     chosen = List.filled_by(zones.size, axis => zones[axis][choice[axis]])
     part = Region { spans: chosen.map(zone => zone.span) }
-    @one_sided(chosen.map(zone => zone.room), edge_order).apply_within(part, grid, h, edit output)
-  }
+    @one_sided(chosen.map(zone => zone.room), edge_order).pass_over<T>(part, whole, whole, h)
+  })
 
+  Prepared { shape, passes }
+}
+
+// Gives what `apply_with_edges` gives. The grid may start at any point, and keeps its coordinates.
+pub fn Prepared.apply(self, grid: Grid<T>) -> Grid<T> fails Problem {
+  if grid.shape() != @shape { fail :shapes_differ(@shape, grid.shape()) }
+
+  var output = Grid { region: grid.region, values: List.filled(grid.values.size, T.zero()) }
+  for pass in @passes { pass.run(grid, edit output) }
   output
 }
 
@@ -189,28 +215,41 @@ fn Stencil.reach(self, axis: Int) -> (Int, Int) {
   if steps.is_empty() { (0, 0) } else { (steps[0], steps[steps.size - 1]) }
 }
 
-// Fills in a part of the output, which mustn't be empty.
-fn Stencil.apply_within<T: Scalar>(
+// What fills in one part of an output. It uses only sizes and indexes, so it suits any grids of the
+// shapes that it was made for, wherever they start.
+type Pass<T: Scalar> {
+  part: Region,
+  // The index of the part's first point in the output.
+  first: Int,
+  // Each tap has the index of the sample that it reads for that point.
+  taps: List<(Int, Weight<T>)>,
+}
+
+// The part mustn't be empty.
+fn Stencil.pass_over<T: Scalar>(
   self,
   part: Region,
-  input: Grid<T>,
+  input: Region,
+  output: Region,
   h: Fraction,
-  edit output: Grid<T>,
-) fails Problem {
-  // Each tap has the index of the sample that it reads for the part's first point.
+) -> Pass<T> fails Problem {
   taps = @weights_at(h).map(
     ((offset, weight)) => (
-      input.region.index_of(polynomial.moved(part.first(), offset)) else panic("the stencil fits"),
+      input.index_of(polynomial.moved(part.first(), offset)) else panic("the stencil fits"),
       Weight<T>.rounded(weight) else fail Problem.not_finite,
     )
   )
 
-  first = output.region.index_of(part.first()) else panic("the part is in the output")
-  size = part.row_size()
-  input_rows = part.rows_in(input.region)
-  for row, output_row in part.rows_in(output.region) {
-    for (index, weight) in taps {
-      (to, from) = (first + output_row, index + input_rows[row])
+  first = output.index_of(part.first()) else panic("the part is in the output")
+  Pass { part, first, taps }
+}
+
+fn Pass.run(self, input: Grid<T>, edit output: Grid<T>) {
+  size = @part.row_size()
+  input_rows = @part.rows_in(input.region)
+  for row, output_row in @part.rows_in(output.region) {
+    for (index, weight) in @taps {
+      (to, from) = (@first + output_row, index + input_rows[row])
       weight.add_products(edit output.values[to..to + size], input.values[from..from + size])
     }
   }

@@ -11,6 +11,8 @@ pub type Problem =
   // No weights on the available points reach the wanted accuracy.
   | too_few_points(Shortfall)
   | bad_shape
+  // The shape that a stencil was prepared for, and the shape of the grid that it was given.
+  | shapes_differ(List<Int>, List<Int>)
   | bad_spacing
   // A float was infinite or NaN, or a fraction was too large to become one.
   | not_finite
@@ -36,6 +38,7 @@ pub Problem is Shown {
       :too_few_points(Shortfall { wanted, best: none }) =>
         "too few points for accuracy {wanted}: these can't approximate the derivative at all"
       :bad_shape => "a grid's sizes can't be negative, and have to multiply to its number of values"
+      :shapes_differ(expected, found) => "expected a grid of shape {expected}, but found {found}"
       :bad_spacing => "the spacing has to be positive and finite"
       :not_finite => "a number isn't finite as a float"
       :out_of_range => "an offset, an order or a power of h is too large"
