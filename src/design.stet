@@ -74,12 +74,17 @@ fn most_accurate(derivative: Derivative, points: [List<Int>]) -> Stencil {
 // Whatever derived a stencil, it's the analysis that decides whether it's good enough.
 fn Stencil.check_accuracy(self, derivative: Derivative, h_power: Int, wanted: Int) fails Problem {
   claim if succeeds { @is_accurate(derivative, h_power, wanted) }
+  claim if succeeds { @has_only(h_power, derivative, h_power + wanted) }
 
   if @is_zero() { fail :too_few_points(Shortfall { wanted, best: none }) }
 
   analysis = @analyze()
   if analysis.derivative != derivative or analysis.h_power != h_power {
     fail :too_few_points(Shortfall { wanted, best: none })
+  }
+
+  prove every orders: List<Int> {
+    analysis.derivative.coefficient(orders) == derivative.coefficient(orders)
   }
 
   if analysis.accuracy() is some(best) and best < wanted {

@@ -32,6 +32,10 @@ pub fn Stencil.one_sided(self, rooms: [Room], edge_order: Accuracy = 1) -> Stenc
     result.is_accurate(original.derivative, original.h_power, error.order)
   }
 
+  claim if succeeds and @analyze() returns original {
+    result.agrees_before(self, original.h_power + edge_order)
+  }
+
   check_dimensions(@dimensions(), rooms.size)
   if @fits(rooms) { return self }
 
@@ -44,11 +48,32 @@ pub fn Stencil.one_sided(self, rooms: [Room], edge_order: Accuracy = 1) -> Stenc
   folded = @folded_into(rooms, error_power)
   if not folded.fits(rooms) { panic("extrapolation reads only inside the room") }
   folded.check_accuracy(analysis.derivative, analysis.h_power, accuracy)
-  if wanted > accuracy and folded.sub(self).analyze().h_power < error_power {
+  if edge_order <= accuracy {
+    proof same_start_agrees(folded, self, analysis.h_power, analysis.derivative, error_power)
+  } else if folded.first_difference(self) < error_power {
     panic("extrapolation keeps all that the room allows")
   }
 
   folded
+}
+
+// Returns the first power of h at which the series of two different stencils differ.
+fn Stencil.first_difference(self, other: Stencil) -> Int fails Problem {
+  claim if succeeds { @agrees_before(other, result) }
+
+  difference = @sub(other)
+  first = difference.analyze().h_power
+  prove every h_power: Int {
+    every orders: List<Int> {
+      if h_power < first {
+        @series(h_power, orders).is_same(other.series(h_power, orders))
+      }
+    }
+  } by {
+    no_difference_is_same_series(self, other, difference, h_power, orders)
+  }
+
+  first
 }
 
 fn Stencil.fits(self, rooms: [Room]) -> Bool {
@@ -185,6 +210,17 @@ fn lagrange_weight(node: Int, nodes: [Int], target: Int) -> Fraction {
   }
 
   Fraction.from_integers(numerator, denominator)
+}
+
+// Whether the two series have exactly the same terms before h^limit.
+pub spec fn Stencil.agrees_before(self, other: Stencil, limit: Int) -> Bool {
+  every h_power: Int {
+    every orders: List<Int> {
+      if h_power < limit {
+        @series(h_power, orders).is_same(other.series(h_power, orders))
+      }
+    }
+  }
 }
 
 pub spec fn is_inside(offset: [Int], rooms: [Room]) -> Bool {

@@ -51,6 +51,12 @@ pub fn Stencil.apply_with_edges<T: Scalar>(
   spacing: T,
   edge_order: Accuracy = 1,
 ) -> Grid<T> fails Problem {
+  claim if @prepare(grid.shape(), spacing, edge_order) returns prepared {
+    succeeds and prepared.apply(grid) returns applied and identical(result, applied)
+  } else {
+    fails
+  }
+
   @prepare(grid.shape(), spacing, edge_order).apply(grid)
 }
 
@@ -65,6 +71,8 @@ pub fn Stencil.prepare<T: Scalar>(
   spacing: T,
   edge_order: Accuracy = 1,
 ) -> Prepared<T> fails Problem {
+  claim if succeeds { result.shape == shape }
+
   whole = Region.of_shape(shape)
   check_dimensions(@dimensions(), shape.size)
   h = exact_spacing(spacing)
@@ -85,6 +93,11 @@ pub fn Stencil.prepare<T: Scalar>(
 
 // Gives what `apply_with_edges` gives. The grid may start at any point, and keeps its coordinates.
 pub fn Prepared.apply(self, grid: Grid<T>) -> Grid<T> fails Problem {
+  claim fails == (grid.shape() != @shape)
+  claim if succeeds {
+    result.first() == grid.first() and result.shape() == grid.shape()
+  }
+
   if grid.shape() != @shape { fail :shapes_differ(@shape, grid.shape()) }
 
   var output = Grid { region: grid.region, values: List.filled(grid.values.size, T.zero()) }

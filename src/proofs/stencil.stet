@@ -128,3 +128,58 @@ proof fn layer_gives_term(whole: Stencil, weights: Polynomial, over_h: Int, h_po
     }
   }
 }
+
+// Whether the series has this term, and no other before h^limit.
+spec fn Stencil.has_only(self, h_power: Int, derivative: Derivative, limit: Int) -> Bool {
+  @has_term(h_power, derivative) and every other: Int {
+    if other != h_power and other < limit { @has_no_term(other) }
+  }
+}
+
+// Two series that have the same first term agree until one of them has its error.
+proof fn same_start_agrees(a: Stencil, b: Stencil, first: Int, derivative: Derivative, limit: Int) {
+  require a.has_only(first, derivative, limit), b.has_only(first, derivative, limit)
+  claim a.agrees_before(b, limit)
+
+  prove every h_power: Int {
+    every orders: List<Int> {
+      if h_power < limit { a.series(h_power, orders).is_same(b.series(h_power, orders)) }
+    }
+  } by {
+    if h_power == first {
+      ratio.same_in_turn(
+        a.series(h_power, orders),
+        derivative.coefficient(orders),
+        b.series(h_power, orders),
+      )
+    } else if h_power < limit {
+      prove a.has_no_term(h_power) and b.has_no_term(h_power)
+    }
+  }
+}
+
+proof fn no_difference_is_same_series(
+  a: Stencil,
+  b: Stencil,
+  difference: Stencil,
+  h_power: Int,
+  orders: [Int],
+) {
+  spec samples = Samples.layer(orders.sum() - h_power, :monomial(orders))
+
+  require a.dimensions() == b.dimensions() and difference.dimensions() == a.dimensions()
+  require difference.value(samples).is_same(a.value(samples).plus(b.value(samples).times(-1)))
+
+  claim if difference.series(h_power, orders).top == 0 {
+    a.series(h_power, orders).is_same(b.series(h_power, orders))
+  }
+
+  if taylor.are_orders(orders, a.dimensions()) and difference.top(samples) == 0 {
+    ratio.no_difference(
+      difference.value(samples),
+      a.value(samples),
+      b.value(samples),
+      integers.factorial_product(orders),
+    )
+  }
+}
