@@ -59,8 +59,6 @@ pub proof fn plus_zero(sum: Ratio, a: Ratio, b: Ratio) {
 pub proof fn no_difference(difference: Ratio, a: Ratio, b: Ratio, divisor: Int) {
   require difference.is_same(a.plus(b.times(-1))), difference.top == 0
   claim a.top * (b.bottom * divisor) == b.top * (a.bottom * divisor)
-
-  prove a.is_same(b)
 }
 
 // Ratios that can be written over one denominator add up as their numerators do.

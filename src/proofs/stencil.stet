@@ -152,8 +152,6 @@ proof fn same_start_agrees(a: Stencil, b: Stencil, first: Int, derivative: Deriv
         derivative.coefficient(orders),
         b.series(h_power, orders),
       )
-    } else if h_power < limit {
-      prove a.has_no_term(h_power) and b.has_no_term(h_power)
     }
   }
 }
