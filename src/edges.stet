@@ -92,9 +92,10 @@ fn Stencil.fits(self, rooms: [Room]) -> Bool {
 // Fails unless each room can keep the wanted order. There's a list of rooms for each axis. This
 // derives no version, so a refusal is quick however high the order is.
 fn Stencil.check_rooms(self, rooms: [List<Room>], h_power: Int, wanted: Int) fails Problem {
+  terms = @terms()
   var lost = i128(h_power) + wanted
   for axis, along_axis in rooms {
-    for room in along_axis { lost = @first_lost_power(axis, room, lost) }
+    for room in along_axis { lost = first_lost_power(terms, axis, room, lost) }
   }
 
   best = lost - h_power
@@ -106,12 +107,12 @@ fn Stencil.check_rooms(self, rooms: [List<Room>], h_power: Int, wanted: Int) fai
 // Returns the first power of h that no stencil in the room can keep, or `limit` if that's lower.
 //
 // Every stencil in the room gives 0 on a polynomial that's zero at each of the room's steps, and
-// can match this one on anything else. So what's lost first is the lowest such polynomial on which
+// can match the terms on anything else. So what's lost first is the lowest such polynomial on which
 // a layer doesn't give 0. They're all multiples of `vanishing_at`, whose degree is `points`.
-fn Stencil.first_lost_power(self, axis: Int, room: Room, limit: i128) -> i128 {
+fn first_lost_power(terms: [Term], axis: Int, room: Room, limit: i128) -> i128 {
   Room { before: some(before), after: some(after) } = room else return limit
   points = before + after + 1
-  outside = @terms().filter(term => not room.has(term.offset[axis]))
+  outside = terms.filter(term => not room.has(term.offset[axis]))
 
   var lost = limit
   for over_h, layer in outside.group_by(term => term.over_h) {
