@@ -31,4 +31,4 @@ None.
 - On a grid of floats, a weight that's too large for a float is refused, and one that's too small for a float still counts in full.
 - A wave's factor keeps a float's precision however long the wave is, until it's too small for a float and rounds toward zero. Its amplitude ratio and phase error are right even then. A factor or an ideal that's too large for a float is refused, and a ratio that's too large is infinite.
 - A wave that's exactly reversed has a phase error of pi, and not -pi.
-- Offsets, orders and powers of h are Ints, and a result that would overflow one is refused. Only time and memory limit the size of anything else. A number of dimensions that no memory could hold, 2^56 or more, panics.
+- Offsets, orders and powers of h are Ints, and a result that would overflow one is refused. So is an edge order whose version would need more than 2^56 samples along an axis with no end. Only time and memory limit the size of anything else. A number of dimensions that no memory could hold, 2^56 or more, panics.

@@ -1,5 +1,5 @@
 import stencil { Fraction, Grid, Shortfall, Stencil }
-import ./helpers { Drawn, EdgeOrder, Point, curvature, cut, laplacian, noise, slope }
+import ./helpers { Drawn, EdgeOrder, Point, curvature, cut, laplacian, lax_wendroff, noise, slope }
 
 test "a prepared step can be taken again on its own answer" {
   mean = Stencil.of([([-1, 0], "1/4"), ([1, 0], "1/4"), ([0, -1], "1/4"), ([0, 1], "1/4")])
@@ -11,6 +11,13 @@ test "a prepared step can be taken again on its own answer" {
 
 fn bowl(depth: Int) -> Grid<Fraction> {
   Grid.sampled([3, 3], at => Fraction(at[0].pow(2) + at[1].pow(2) + depth))
+}
+
+test "the README's loop moves a profile by half a cell at each step" {
+  var profile = Grid<F64>.new([5], [0.0, 1.0, 2.0, 3.0, 4.0])
+  step = lax_wendroff().prepare(profile.shape(), spacing: 1.0, edge_order: 2)
+  for _ in 0..4 { profile = step.apply(profile) }
+  expect "{profile.values}" == "[-2, -1, 0, 1, 2]"
 }
 
 test "one grid leaves nothing behind for the next, even if it's refused" {
