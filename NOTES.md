@@ -1,16 +1,18 @@
 # Notes
 
 ## Open questions
-None.
+- What should the matrix be when a weight is too small for a float to hold, below about 1e-308? Any prepared stencil should give a matrix, but applying counts such a weight in full, and no float entry could. For now that matrix is refused with `weight_too_small`, so that it's never wrong. Preparing for fractions gives it exactly.
 
 ## Rules that must always hold
 1. My weights are never rounded: adding, scaling, shifting and composing are exact.
 2. Away from edges, applying a composed stencil gives what applying its parts in turn gives.
 3. The accuracy that I'm told comes from the first error term that is exactly nonzero, however small it is.
 4. A stencil that I ask for approximates my derivative, from my offsets, at least as accurately as I wanted. I'm refused if no such stencil exists, and only then.
-5. An edge version never reads outside my grid, approximates the same derivative at least as accurately, and keeps every term that I asked it to keep. I'm refused only if no version could.
+5. An edge version never reads outside my grid and the samples that my conditions add, approximates the same derivative at least as accurately, and keeps every term that I asked it to keep. I'm refused only if no version could.
 6. The effect on a wave that I'm told is what applying the stencil does to that wave.
-7. A prepared stencil gives just what applying it with edges gives, however often I use it.
+7. A prepared stencil gives just what applying it with edges gives, however often I use it. After I change its values and slopes, it gives just what preparing afresh would.
+8. A prepared stencil's matrix and list give just what applying it gives: exactly on fractions, and to rounding on floats. Only the list depends on my values and slopes.
+9. When every axis wraps, a composed stencil gives what its parts give in turn at every point, edges included.
 
 ## Other rules
 - Each weight carries a power of the symbol h, so the sum of a slope and a curvature is reported as that sum, and not as a slope with a large error.
@@ -25,7 +27,12 @@ None.
 - If a stencil's series starts at h^p, a one-sided version keeps every term before h^(p + n), where n is the higher of the edge order and the stencil's accuracy. Later terms may change, even those that were put there on purpose, such as added damping.
 - A room that's too small is refused with that n as `wanted`. `best` is the highest order that the room can keep, or none if it can't keep the first term.
 - If a grid is too small for an edge order above the stencil's accuracy, `best` is the highest order that all of its points can keep. With a lower order or none, it's that of the first point that's refused.
-- Whatever `apply_with_edges` would refuse for a shape and a spacing is refused when a stencil is prepared for them. After that, only a grid of another shape is refused. A grid may start at any point, and keeps its coordinates.
+- With conditions, a point's room is counted in the enlarged grid. Only the grid's own points need a version, so only they can be refused.
+- Conditions are checked even for an empty grid, and even on a side that the stencil never reads. An empty list of conditions is for the wrong number of axes.
+- Only the numbers in a prepared stencil's conditions can change. Another kind of condition is refused, and a change that's refused changes nothing. A stencil that was prepared without conditions has every side free.
+- Applying adds up the weights that fall on one sample exactly, as the matrix does. So where they cancel, a NaN or an infinity in that sample doesn't spread.
+- What the walls add to a point is summed exactly and rounded once. If that's too large for a float, the values and slopes are refused with `not_finite`.
+- Whatever `apply_with_edges` would refuse for a shape, a spacing and conditions is refused when a stencil is prepared for them. After that, applying refuses only a grid of another shape. A grid may start at any point, and keeps its coordinates.
 - `apply` keeps each point's coordinates, and gives a value wherever all the samples exist, even outside the grid for a shifted stencil. A grid that's too small gives an empty one.
 - The spacing has to be positive. Samples that are NaN or infinite spread as they do in any float arithmetic.
 - On a grid of floats, a weight that's too large for a float is refused, and one that's too small for a float still counts in full.
