@@ -36,7 +36,12 @@ pub fn Stencil.apply<T: Scalar>(self, grid: Grid<T>, spacing: T) -> Grid<T> fail
   region = @interior(grid.region)
   var output = Grid { region, values: List.filled(region.count(), T.zero()) }
   if not region.is_empty() {
-    @pass_over<T>(region, grid.region, region, h).run(grid, edit output)
+    weights = @weights_at(h).map(((offset, weight)) => {
+      sampled = polynomial.moved(region.first(), offset)
+      (grid.region.index_of(sampled) else panic("the stencil fits"), weight)
+    })
+
+    Pass<T>.new(region, region, weights).run(grid, edit output)
   }
 
   output
@@ -44,20 +49,22 @@ pub fn Stencil.apply<T: Scalar>(self, grid: Grid<T>, spacing: T) -> Grid<T> fail
 
 // Applies the stencil at every point of the grid, using its one-sided versions near the edges. It
 // fails with `too_few_points` if the grid is too small for those to keep the accuracy, or the
-// edge order if that's higher. For more than one grid, `prepare` derives the versions just once.
+// edge order if that's higher. Conditions, one for each axis, add samples outside the grid, which
+// count as room. For more than one grid, `prepare` derives the versions just once.
 pub fn Stencil.apply_with_edges<T: Scalar>(
   self,
   grid: Grid<T>,
   spacing: T,
   edge_order: Accuracy = 1,
+  conditions: [Condition<T>]? = none,
 ) -> Grid<T> fails Problem {
-  claim if @prepare(grid.shape(), spacing, edge_order) returns prepared {
+  claim if @prepare(grid.shape(), spacing, edge_order, conditions) returns prepared {
     succeeds and prepared.apply(grid) returns applied and identical(result, applied)
   } else {
     fails
   }
 
-  @prepare(grid.shape(), spacing, edge_order).apply(grid)
+  @prepare(grid.shape(), spacing, edge_order, conditions).apply(grid)
 }
 
 // A stencil and its one-sided versions, ready for any grid of one shape.
@@ -70,22 +77,26 @@ pub fn Stencil.prepare<T: Scalar>(
   shape: [Int],
   spacing: T,
   edge_order: Accuracy = 1,
+  conditions: [Condition<T>]? = none,
 ) -> Prepared<T> fails Problem {
   claim if succeeds { result.shape == shape }
 
   whole = Region.of_shape(shape)
   check_dimensions(@dimensions(), shape.size)
   h = exact_spacing(spacing)
+  all_free = List<Condition<T>>.filled(shape.size, :sides(:free, :free))
+  axes = axes_of(shape, conditions else all_free)
   if whole.is_empty() { return Prepared { shape, passes: [] } }
 
-  zones = List.filled_by(@dimensions(), axis => @zones(axis, whole.spans[axis]))
+  zones = List.filled_by(@dimensions(), axis => @zones(axis, axes[axis]))
   @check_zones(zones, edge_order)
   choices = Region.of_shape(zones.map(along_axis => along_axis.size))
   passes = List.filled_by(choices.count(), index => {
     choice = choices.point_at(index)
     chosen = List.filled_by(zones.size, axis => zones[axis][choice[axis]])
     part = Region { spans: chosen.map(zone => zone.span) }
-    @one_sided(chosen.map(zone => zone.room), edge_order).pass_over<T>(part, whole, whole, h)
+    version = @one_sided(chosen.map(zone => zone.room), edge_order)
+    Pass<T>.new(part, whole, placed(version.weights_at(h), part.first(), axes))
   })
 
   Prepared { shape, passes }
@@ -105,26 +116,44 @@ pub fn Prepared.apply(self, grid: Grid<T>) -> Grid<T> fails Problem {
   output
 }
 
-// A stretch of an axis that can share one version of a stencil, and the room at its first point.
+// A stretch of an axis that can share one pass, and the room at its first point.
 data Zone { span: Span, room: Room }
 
+fn Stencil.zones(self, axis: Int, along: Axis) -> List<Zone> {
+  starts = if along.low is :wrap {
+    @starts_on_ring(axis, along.size)
+  } else {
+    @starts_between_edges(axis, along.size)
+  }
+
+  List.filled_by(starts.size, at => Zone {
+    span: Span { start: starts[at], end: starts.get(at + 1) else along.size },
+    room: along.room_at(starts[at]),
+  })
+}
+
 // Each point near an edge is a zone of its own, and all those between make up one more.
-fn Stencil.zones(self, axis: Int, whole: Span) -> List<Zone> {
+fn Stencil.starts_between_edges(self, axis: Int, size: Int) -> List<Int> {
   (lowest, highest) = @reach(axis)
-  var zones = List<Zone>(), start = whole.start
-  while start < whole.end {
-    room = Room { before: start - whole.start, after: whole.end - start - 1 }
-    end = if room.has(lowest) and room.has(highest) {
-      whole.end - max(highest, 0)
+  var starts = List<Int>(), start = 0
+  while start < size {
+    starts.push(start)
+    inside = Room { before: start, after: size - start - 1 }
+    start = if inside.has(lowest) and inside.has(highest) {
+      size - max(highest, 0)
     } else {
       start + 1
     }
-
-    zones.push(Zone { span: Span { start, end }, room })
-    start = end
   }
 
-  zones
+  starts
+}
+
+// A zone starts wherever a step comes round to the first sample, so even a long step makes only
+// one.
+fn Stencil.starts_on_ring(self, axis: Int, size: Int) -> List<Int> {
+  starts = @terms().map(term => (size - term.offset[axis].floor_mod(size)) % size)
+  Set.of([0] + starts).keys().sorted()
 }
 
 // A caller whose edge order is refused may ask for `best` instead, so every zone has to be able to
@@ -239,18 +268,9 @@ type Pass<T: Scalar> {
 }
 
 // The part mustn't be empty.
-fn Stencil.pass_over<T: Scalar>(
-  self,
-  part: Region,
-  input: Region,
-  output: Region,
-  h: Fraction,
-) -> Pass<T> fails Problem {
-  taps = @weights_at(h).map(
-    ((offset, weight)) => (
-      input.index_of(polynomial.moved(part.first(), offset)) else panic("the stencil fits"),
-      Weight<T>.rounded(weight) else fail Problem.not_finite,
-    )
+fn Pass.new(part: Region, output: Region, weights: [(Int, Fraction)]) -> Pass<T> fails Problem {
+  taps = weights.map(
+    ((index, weight)) => (index, Weight<T>.rounded(weight) else fail Problem.not_finite)
   )
 
   first = output.index_of(part.first()) else panic("the part is in the output")
