@@ -1,7 +1,7 @@
 // Boundary conditions, which add known samples outside a grid.
 //
-// The enlarged grid is never built. Each sample that's added comes from one in the grid, so its
-// weight is moved there when the stencil is prepared.
+// The enlarged grid is never built. Each sample that's added comes from one in the grid or from a
+// wall's number, so its weight is moved there when the stencil is prepared.
 
 part of stencil
 
@@ -9,11 +9,45 @@ part of stencil
 // comes first.
 pub type Condition<T: Scalar> = wrap | sides(Side<T>, Side<T>)
 
-// A free side adds no samples.
-pub type Side<T: Scalar> = free
+pub type Side<T: Scalar> =
+  // Adds no samples.
+  | free
+  // The wall is one step outside the grid, and the sample there is this value.
+  | value(T)
 
-// What a side does with the samples beyond it.
-type Border = wrap | free
+// A side's kind of condition, without its number. The versions depend only on this.
+type Border = wrap | free | value
+
+fn Side.border(self) -> Border {
+  match self {
+    :free => :free
+    :value(_) => :value
+  }
+}
+
+fn Side.number(self) -> T? {
+  match self {
+    :free => none
+    :value(number) => number
+  }
+}
+
+type End = low | high
+data Wall { axis: Int, end: End }
+
+// Returns the exact number at each side that has one.
+fn wall_numbers<T: Scalar>(conditions: [Condition<T>]) -> Map<Wall, Fraction> fails Problem {
+  var numbers = Map<Wall, Fraction>()
+  for axis, condition in conditions {
+    :sides(low, high) = condition else continue
+    for end in End.all {
+      number = (if end is :low { low } else { high }).number() else continue
+      numbers[Wall { axis, end }] = number.exact() else fail :not_finite
+    }
+  }
+
+  numbers
+}
 
 // One axis of an enlarged grid. The grid's own points are 0 to size - 1.
 data Axis { size: Int, low: Border, high: Border }
@@ -22,7 +56,7 @@ fn axes_of<T: Scalar>(shape: [Int], conditions: [Condition<T>]) -> List<Axis> fa
   check_dimensions(shape.size, conditions.size)
   List.filled_by(shape.size, axis => match conditions[axis] {
     :wrap => Axis { size: shape[axis], low: :wrap, high: :wrap }
-    :sides(_, _) => Axis { size: shape[axis], low: :free, high: :free }
+    :sides(low, high) => Axis { size: shape[axis], low: low.border(), high: high.border() }
   })
 }
 
@@ -35,31 +69,55 @@ fn Axis.room_toward(self, border: Border, inside: Size) -> Size? {
   match border {
     :wrap => none
     :free => inside
+    :value => inside + 1
   }
 }
 
-// Returns the point whose sample is a step away from this one. The step has to be in its room.
-fn Axis.source(self, point: Int, step: Int) -> Int {
-  if @low is :wrap { (point + step.floor_mod(@size)) % @size } else { point + step }
+// Where a sample of the enlarged axis comes from.
+type Source = point(Int) | value(End)
+
+// Finds the sample that's a step away from a point. The step has to be in the point's room.
+fn Axis.source(self, point: Int, step: Int) -> Source {
+  if @low is :wrap { return :point((point + step.floor_mod(@size)) % @size) }
+
+  target = point + step
+  if 0 <= target < @size { return :point(target) }
+
+  (end, border) = if target < 0 { (End.low, @low) } else { (End.high, @high) }
+  match border {
+    :value => :value(end)
+    :free | :wrap => panic("a version stays in its room")
+  }
 }
 
-// Returns the total weight on each of the grid's own samples, by its index, when the weights are
-// placed at a point. It's sorted, and has no zeros.
-fn placed(weights: [(List<Int>, Fraction)], point: [Int], axes: [Axis]) -> List<(Int, Fraction)> {
-  var totals = Map<Int, Fraction>()
-  for (offset, weight) in weights {
-    var index = 0, stride = 1
-    for at, axis in reverse axes {
-      index += stride * axis.source(point[at], offset[at])
-      stride *= axis.size
+// What a stencil's weights come to at one point, in terms of the grid's own samples, by their
+// indexes, and the walls' numbers.
+type Placed { on_samples: Map<Int, Fraction> = Map(), on_walls: Map<Wall, Fraction> = Map() }
+
+fn Placed.add(edit self, weight: Fraction, point: [Int], offset: [Int], axes: [Axis]) {
+  // Each axis extends what the earlier ones left, so a sample is traced back from the last one.
+  var index = 0, stride = 1
+  for axis, along in reverse axes {
+    match along.source(point[axis], offset[axis]) {
+      :point(source) => index += stride * source
+      :value(end) => {
+        add_weight(edit @on_walls, Wall { axis, end }, weight)
+        return
+      }
     }
 
-    add_weight(edit totals, index, weight)
+    stride *= along.size
   }
 
-  totals.keys().sorted().map(index => (index, totals[index])).filter(tap => not tap.1.is_zero())
+  add_weight(edit @on_samples, index, weight)
 }
 
-fn add_weight(edit totals: Map<Int, Fraction>, key: Int, weight: Fraction) {
+// Returns the weights on the samples that haven't canceled, sorted by index.
+fn Placed.taps(self) -> List<(Int, Fraction)> {
+  indexes = @on_samples.keys().sorted()
+  indexes.map(index => (index, @on_samples[index])).filter(((_, weight)) => not weight.is_zero())
+}
+
+fn add_weight<K: Key + Copy + Owned>(edit totals: Map<K, Fraction>, key: K, weight: Fraction) {
   totals[key] = if totals.get(key) is some(earlier) { earlier.add(weight) } else { weight }
 }

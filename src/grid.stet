@@ -68,7 +68,13 @@ pub fn Stencil.apply_with_edges<T: Scalar>(
 }
 
 // A stencil and its one-sided versions, ready for any grid of one shape.
-pub type Prepared<T: Scalar> { pub readonly shape: List<Int>, passes: List<Pass<T>> }
+pub type Prepared<T: Scalar> {
+  pub readonly shape: List<Int>,
+  whole: Region,
+  passes: List<Pass<T>>,
+  // For each pass, what the walls add to every one of its points.
+  from_walls: List<T>,
+}
 
 // Does all the work of `apply_with_edges` that doesn't depend on the samples, and refuses whatever
 // that would for this shape.
@@ -85,21 +91,36 @@ pub fn Stencil.prepare<T: Scalar>(
   check_dimensions(@dimensions(), shape.size)
   h = exact_spacing(spacing)
   all_free = List<Condition<T>>.filled(shape.size, :sides(:free, :free))
-  axes = axes_of(shape, conditions else all_free)
-  if whole.is_empty() { return Prepared { shape, passes: [] } }
+  given = conditions else all_free
+  axes = axes_of(shape, given)
+  numbers = wall_numbers(given)
+  passes = @passes<T>(whole, axes, h, edge_order)
+  Prepared { shape, whole, from_walls: passes.map(pass => pass.from_walls(numbers)), passes }
+}
+
+fn Stencil.passes<T: Scalar>(
+  self,
+  whole: Region,
+  axes: [Axis],
+  h: Fraction,
+  edge_order: Accuracy,
+) -> List<Pass<T>> fails Problem {
+  if whole.is_empty() { return [] }
 
   zones = List.filled_by(@dimensions(), axis => @zones(axis, axes[axis]))
   @check_zones(zones, edge_order)
   choices = Region.of_shape(zones.map(along_axis => along_axis.size))
-  passes = List.filled_by(choices.count(), index => {
+  List.filled_by(choices.count(), index => {
     choice = choices.point_at(index)
     chosen = List.filled_by(zones.size, axis => zones[axis][choice[axis]])
     part = Region { spans: chosen.map(zone => zone.span) }
     version = @one_sided(chosen.map(zone => zone.room), edge_order)
-    Pass<T>.new(part, whole, placed(version.weights_at(h), part.first(), axes))
-  })
 
-  Prepared { shape, passes }
+    var placed = Placed {}
+    point = part.first()
+    for (offset, weight) in version.weights_at(h) { placed.add(weight, point, offset, axes) }
+    Pass<T>.new(part, whole, placed.taps(), placed.on_walls)
+  })
 }
 
 // Gives what `apply_with_edges` gives. The grid may start at any point, and keeps its coordinates.
@@ -111,9 +132,19 @@ pub fn Prepared.apply(self, grid: Grid<T>) -> Grid<T> fails Problem {
 
   if grid.shape() != @shape { fail :shapes_differ(@shape, grid.shape()) }
 
-  var output = Grid { region: grid.region, values: List.filled(grid.values.size, T.zero()) }
+  var output = Grid { region: grid.region, values: @constants() }
   for pass in @passes { pass.run(grid, edit output) }
   output
+}
+
+// Returns what the walls add to each point, in the order of a grid's values.
+fn Prepared.constants(self) -> List<T> {
+  var constants = List.filled(@whole.count(), T.zero())
+  for at, pass in @passes {
+    if not pass.on_walls.is_empty() { pass.fill(edit constants, @whole, @from_walls[at]) }
+  }
+
+  constants
 }
 
 // A stretch of an axis that can share one pass, and the room at its first point.
@@ -265,16 +296,36 @@ type Pass<T: Scalar> {
   first: Int,
   // Each tap has the index of the sample that it reads for that point.
   taps: List<(Int, Weight<T>)>,
+  // The weight on each wall's number, which is the same at all of the part's points.
+  on_walls: Map<Wall, Fraction>,
 }
 
 // The part mustn't be empty.
-fn Pass.new(part: Region, output: Region, weights: [(Int, Fraction)]) -> Pass<T> fails Problem {
+fn Pass.new(
+  part: Region,
+  output: Region,
+  weights: [(Int, Fraction)],
+  take on_walls: Map<Wall, Fraction> = Map(),
+) -> Pass<T> fails Problem {
   taps = weights.map(
     ((index, weight)) => (index, Weight<T>.rounded(weight) else fail Problem.not_finite)
   )
 
   first = output.index_of(part.first()) else panic("the part is in the output")
-  Pass { part, first, taps }
+  Pass { part, first, taps, on_walls }
+}
+
+fn Pass.from_walls(self, numbers: Map<Wall, Fraction>) -> T fails Problem {
+  var sum = Fraction(0)
+  for wall, weight in @on_walls { sum = sum.add(weight.mul(numbers[wall])) }
+  T.nearest(sum) else fail :not_finite
+}
+
+// Sets the item for each of the part's points, in a list that has one for each point of `whole`.
+fn Pass.fill<Item: Owned + Copy>(self, edit items: [Item], whole: Region, item: Item) {
+  for row in @part.rows_in(whole) {
+    for step in 0..@part.row_size() { items[@first + row + step] = item }
+  }
 }
 
 fn Pass.run(self, input: Grid<T>, edit output: Grid<T>) {

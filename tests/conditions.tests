@@ -1,5 +1,8 @@
-import stencil { Condition, Fraction, Grid, Stencil }
-import ./helpers { Drawn, EdgeOrder, curvature, laplacian, lax_wendroff, most_dimensions, noise }
+import math { pi }
+import stencil { Condition, Derivative, Fraction, Grid, Shortfall, Stencil, box }
+import ./helpers {
+  Drawn, EdgeOrder, curvature, laplacian, lax_wendroff, most_dimensions, moved_to, noise, smoother,
+}
 
 fn line(values: [Fraction]) -> Grid<Fraction> { Grid.new([values.size], values) }
 
@@ -27,12 +30,73 @@ test "a long step on a long ring costs no more to prepare than a short one" {
   expect halfway.prepare([1 << 20, 1 << 20], 1.0, conditions: [:wrap, :wrap]) succeeds
 }
 
+test "a fixed value is a sample one step outside the grid, wherever the grid starts" {
+  expect turned(curvature(), ["1", "8", "27"], :sides(:value("0"), :value("64"))) == "[6, 12, 18]"
+
+  cubes = moved_to([7], Grid<F64>.new([3], [1.0, 8.0, 27.0]))
+  bend = curvature().apply_with_edges(cubes, 1.0, conditions: [:sides(:value(0.0), :value(64.0))])
+  expect bend.first() == [7] and "{bend.values}" == "[6, 12, 18]"
+}
+
+test "a wide stencil keeps its accuracy beside a fixed value, or is refused" {
+  wide = Stencil.approximating(Derivative.partial([2]), box([-2], [2]), accuracy: 4)
+  walls: Condition<Fraction> = :sides(:value("0"), :value("3125"))
+  expect turned(wide, ["1", "32", "243", "1024"], walls) == "[20, 160, 540, 1280]"
+  expect wide.prepare([3], Fraction(1), conditions: [walls]) fails :too_few_points(shortfall)
+    and shortfall == Shortfall { wanted: 4, best: 3 }
+}
+
+test "the walls need no room of their own" {
+  expect turned(curvature(), ["5"], :sides(:value("1"), :value("2"))) == "[-7]"
+}
+
+test "a free side opposite a wall is extrapolated to the edge order" {
+  ramp = line(["0", "1", "2", "3"])
+  inflow: Condition<Fraction> = :sides(:value("8"), :free)
+  expect "{lax_wendroff().apply_with_edges(ramp, "1", 2, [inflow]).values}"
+    == "[23/8, 1/2, 3/2, 5/2]"
+  expect turned(lax_wendroff(), ramp.values, inflow) == "[23/8, 1/2, 3/2, 21/8]"
+}
+
+test "a rod cools between ends that are held at 0" {
+  var rod = Grid.sampled([19], at => (pi * F64(at[0] + 1) / 20.0).sin())
+  step = smoother().prepare([19], 1.0, each(1, 3), [:sides(:value(0.0), :value(0.0))])
+  for _ in 0..1000 { rod = step.apply(rod) }
+  expect rod.values[9].to_fixed(11) == "0.00208110778"
+}
+
+test "a value that isn't finite is refused, even if nothing reads it" {
+  bad = each(0.0 / 0.0, F64.infinity(), -F64.infinity())
+  walls: Condition<F64> = each(:sides(:value(bad), :value(64.0)), :sides(:free, :value(bad)))
+  subject = each(curvature(), Stencil.identity(1))
+  expect subject.prepare([each(0, 3)], 1.0, conditions: [walls]) fails :not_finite
+}
+
+test "what the walls add is summed exactly, and refused if a float can't hold it" {
+  (point, most) = (Grid<F64>.new([1], [0.0]), F64.max_value())
+  expect curvature().apply_with_edges(point, 0.5, 1, [:sides(:value(most), :value(-most))]) == point
+  expect curvature().prepare([1], 0.5, 1, [:sides(:value(most), :value(0.0))]) fails :not_finite
+
+  // The weight is too small for a float, but its product isn't.
+  bend = curvature().apply_with_edges(point, 1e200, 1, [:sides(:value(1e300), :value(0.0))])
+  expect (bend.values[0] - 1e-100).abs() < 1e-115
+}
+
+test "an empty grid gives an empty one" {
+  empty = Grid<F64>.new([0, Int.max_value()], [])
+  condition: Condition<F64> = each(:wrap, :sides(:value(1.0), :value(2.0)))
+  expect laplacian().apply_with_edges(empty, 1.0, 9, [condition, condition]) == empty
+}
+
 test "conditions for the wrong number of axes are refused, even on an empty grid" {
   shape: List<Int> = [4, each(0, 4)]
   count = each(0, 1, 3)
   rings = List<Condition<F64>>.filled(count, :wrap)
   expect laplacian().prepare(shape, 1.0, conditions: rings) fails problem
     and problem == :dimensions_differ(2, count)
+
+  walls: Condition<F64> = :sides(:value(0.0), :value(64.0))
+  expect curvature().prepare([3], 1.0, conditions: [walls, walls]) fails :dimensions_differ(1, 2)
 }
 
 type Points = Int where 1 <= it <= 4

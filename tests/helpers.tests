@@ -69,6 +69,11 @@ pub fn noise(shape: [Int], seed: u64) -> Grid<Fraction> {
   Grid.sampled(shape, _ => Fraction(rng.below(2001) - 1000, rng.below(5) + 1))
 }
 
+// Returns the same samples, with this as their first point.
+pub fn moved_to(first: [Int], grid: Grid<F64>) -> Grid<F64> {
+  Stencil.identity(first.size).shift(first.map(step => -step)).apply(grid, 1.0)
+}
+
 // Returns none if the stencil has a version for the room.
 pub fn shortfall_of(subject: Stencil, rooms: [Room], order: Int) -> Shortfall? {
   _ = subject.one_sided(rooms, order) catch :too_few_points(shortfall) { return shortfall }

@@ -1,5 +1,7 @@
 import stencil { Fraction, Grid, Shortfall, Stencil }
-import ./helpers { Drawn, EdgeOrder, Point, curvature, cut, laplacian, lax_wendroff, noise, slope }
+import ./helpers {
+  Drawn, EdgeOrder, Point, curvature, cut, laplacian, lax_wendroff, moved_to, noise, slope,
+}
 
 test "a prepared step can be taken again on its own answer" {
   mean = Stencil.of([([-1, 0], "1/4"), ([1, 0], "1/4"), ([0, -1], "1/4"), ([0, 1], "1/4")])
@@ -100,9 +102,4 @@ test "each use gives what applying with edges gives, to the last bit" (
     expect grid.first() == cut(start, dimensions) and grid.shape() == shape
     expect grid.values.map(value => value.bits()) == expected.values.map(value => value.bits())
   }
-}
-
-// Returns the same samples, with this as their first point.
-fn moved_to(first: [Int], grid: Grid<F64>) -> Grid<F64> {
-  Stencil.identity(first.size).shift(first.map(step => -step)).apply(grid, 1.0)
 }
