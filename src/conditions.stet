@@ -1,7 +1,7 @@
 // Boundary conditions, which add known samples outside a grid.
 //
-// The enlarged grid is never built. Each sample that's added comes from one in the grid or from a
-// wall's number, so its weight is moved there when the stencil is prepared.
+// The enlarged grid is never built. Each sample that's added comes from one in the grid, a wall's
+// number or both, so its weight is moved there when the stencil is prepared.
 
 part of stencil
 
@@ -14,21 +14,25 @@ pub type Side<T: Scalar> =
   | free
   // The wall is one step outside the grid, and the sample there is this value.
   | value(T)
+  // The wall is at the edge point, and beyond it is the grid's mirror image, tilted to have this
+  // slope. On both sides, it's the slope toward higher coordinates.
+  | slope(T)
 
 // A side's kind of condition, without its number. The versions depend only on this.
-type Border = wrap | free | value
+type Border = wrap | free | value | slope
 
 fn Side.border(self) -> Border {
   match self {
     :free => :free
     :value(_) => :value
+    :slope(_) => :slope
   }
 }
 
 fn Side.number(self) -> T? {
   match self {
     :free => none
-    :value(number) => number
+    :value(number) | :slope(number) => number
   }
 }
 
@@ -70,11 +74,16 @@ fn Axis.room_toward(self, border: Border, inside: Size) -> Size? {
     :wrap => none
     :free => inside
     :value => inside + 1
+    :slope => inside + @size - 1
   }
 }
 
 // Where a sample of the enlarged axis comes from.
-type Source = point(Int) | value(End)
+type Source =
+  | point(Int)
+  | value(End)
+  // The sample at a point, plus the wall's slope times the distance from that point.
+  | mirror(Int, End)
 
 // Finds the sample that's a step away from a point. The step has to be in the point's room.
 fn Axis.source(self, point: Int, step: Int) -> Source {
@@ -83,9 +92,10 @@ fn Axis.source(self, point: Int, step: Int) -> Source {
   target = point + step
   if 0 <= target < @size { return :point(target) }
 
-  (end, border) = if target < 0 { (End.low, @low) } else { (End.high, @high) }
+  (end, border, edge) = if target < 0 { (End.low, @low, 0) } else { (End.high, @high, @size - 1) }
   match border {
     :value => :value(end)
+    :slope => :mirror(2 * edge - target, end)
     :free | :wrap => panic("a version stays in its room")
   }
 }
@@ -94,12 +104,17 @@ fn Axis.source(self, point: Int, step: Int) -> Source {
 // indexes, and the walls' numbers.
 type Placed { on_samples: Map<Int, Fraction> = Map(), on_walls: Map<Wall, Fraction> = Map() }
 
-fn Placed.add(edit self, weight: Fraction, point: [Int], offset: [Int], axes: [Axis]) {
+fn Placed.add(edit self, weight: Fraction, point: [Int], offset: [Int], axes: [Axis], h: Fraction) {
   // Each axis extends what the earlier ones left, so a sample is traced back from the last one.
   var index = 0, stride = 1
   for axis, along in reverse axes {
     match along.source(point[axis], offset[axis]) {
       :point(source) => index += stride * source
+      :mirror(source, end) => {
+        index += stride * source
+        distance = h.mul(Fraction(point[axis] + offset[axis] - source))
+        add_weight(edit @on_walls, Wall { axis, end }, weight.mul(distance))
+      }
       :value(end) => {
         add_weight(edit @on_walls, Wall { axis, end }, weight)
         return

@@ -118,7 +118,7 @@ fn Stencil.passes<T: Scalar>(
 
     var placed = Placed {}
     point = part.first()
-    for (offset, weight) in version.weights_at(h) { placed.add(weight, point, offset, axes) }
+    for (offset, weight) in version.weights_at(h) { placed.add(weight, point, offset, axes, h) }
     Pass<T>.new(part, whole, placed.taps(), placed.on_walls)
   })
 }

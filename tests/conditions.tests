@@ -1,5 +1,5 @@
 import math { pi }
-import stencil { Condition, Derivative, Fraction, Grid, Shortfall, Stencil, box }
+import stencil { Condition, Derivative, Fraction, Grid, Shortfall, Side, Stencil, box }
 import ./helpers {
   Drawn, EdgeOrder, curvature, laplacian, lax_wendroff, most_dimensions, moved_to, noise, smoother,
 }
@@ -65,9 +65,48 @@ test "a rod cools between ends that are held at 0" {
   expect rod.values[9].to_fixed(11) == "0.00208110778"
 }
 
-test "a value that isn't finite is refused, even if nothing reads it" {
+test "a fixed slope mirrors the grid about its edge point" {
+  squares = line(["1", "9/4", "4"])
+  bend = curvature().apply_with_edges(squares, "1/2", 1, [:sides(:slope("2"), :slope("4"))])
+  expect "{bend.values}" == "[2, 2, 2]"
+  expect turned(smoother(), ["4", "0", "0", "8"], :sides(:slope("0"), :slope("0")))
+    == "[2, 1, 2, 4]"
+}
+
+test "a mirror has one layer fewer than the grid, and isn't mirrored again" {
+  level: Condition<Fraction> = :sides(:slope("0"), :slope("0"))
+  expect curvature().prepare([1], Fraction(1), conditions: [level]) fails :too_few_points(shortfall)
+    and shortfall == Shortfall { wanted: 2, best: none }
+
+  // The first point's f[-3] is beyond the mirror, so it gets the nearest sample there is.
+  expect turned(Stencil.line(-3, ["1"]), ["1", "2", "4"], level) == "[4, 4, 2]"
+}
+
+test "a mirror can cost accuracy at its wall" {
+  // The curvature of x^3 is 0 at 0, where its slope is 0 too. The error there is 2 h.
+  cubes = Grid.sampled([4], at => Fraction(at[0].pow(3), 1000))
+  bend = curvature().apply_with_edges(cubes, "1/10", 1, [:sides(:slope("0"), :free)])
+  expect "{bend.values}" == "[1/5, 3/5, 6/5, 9/5]"
+}
+
+test "each axis extends what the earlier ones left, which settles the corners" {
+  (ten, twenty): (Condition<F64>, Condition<F64>) =
+    (:sides(:value(10.0), :free), :sides(:value(20.0), :free))
+  rising: Condition<F64> = :sides(:slope(1.0), :free)
+  expect diagonal_step([ten, twenty]) == "[20, 10, 20, 1]"
+  expect diagonal_step([ten, rising]) == "[8, 10, 0, 1]"
+  expect diagonal_step([:wrap, rising]) == "[2, 3, 0, 1]"
+}
+
+fn diagonal_step(conditions: [Condition<F64>]) -> Text {
+  square = Grid<F64>.new([2, 2], [1.0, 2.0, 3.0, 4.0])
+  "{Stencil.of([([-1, -1], "1")]).apply_with_edges(square, 1.0, 1, conditions).values}"
+}
+
+test "a value or a slope that isn't finite is refused, even if nothing reads it" {
   bad = each(0.0 / 0.0, F64.infinity(), -F64.infinity())
-  walls: Condition<F64> = each(:sides(:value(bad), :value(64.0)), :sides(:free, :value(bad)))
+  side: Side<F64> = each(:value(bad), :slope(bad))
+  walls: Condition<F64> = each(:sides(side, :value(64.0)), :sides(:free, side))
   subject = each(curvature(), Stencil.identity(1))
   expect subject.prepare([each(0, 3)], 1.0, conditions: [walls]) fails :not_finite
 }
@@ -84,7 +123,7 @@ test "what the walls add is summed exactly, and refused if a float can't hold it
 
 test "an empty grid gives an empty one" {
   empty = Grid<F64>.new([0, Int.max_value()], [])
-  condition: Condition<F64> = each(:wrap, :sides(:value(1.0), :value(2.0)))
+  condition: Condition<F64> = each(:wrap, :sides(:value(1.0), :slope(2.0)))
   expect laplacian().apply_with_edges(empty, 1.0, 9, [condition, condition]) == empty
 }
 
