@@ -1,7 +1,7 @@
 // Stencils for the tests to share, both familiar and generated.
 
 import random
-import stencil { Fraction, Grid, Room, Shortfall, Stencil }
+import stencil { Condition, Fraction, Grid, Room, Scalar, Shortfall, Side, Stencil }
 
 pub fn forward() -> Stencil { Stencil.line(0, ["-1", "1"]).over_h(1) }
 pub fn backward() -> Stencil { Stencil.line(-1, ["-1", "1"]).over_h(1) }
@@ -45,6 +45,27 @@ pub fn Drawn.stencil(self, dimensions: Int) -> Stencil {
   }
 
   sum
+}
+
+pub type DrawnSide = free | value(Near) | slope(Near)
+
+// Describes a condition, for either kind of number. It wraps one time in four.
+pub data DrawnCondition { wraps: (Bool, Bool), low: DrawnSide, high: DrawnSide }
+
+pub fn conditions_of<T: Scalar>(drawn: [DrawnCondition]) -> List<Condition<T>> {
+  drawn.map(axis => if axis.wraps == (true, true) {
+    Condition<T>.wrap
+  } else {
+    :sides(side_of<T>(axis.low), side_of<T>(axis.high))
+  })
+}
+
+fn side_of<T: Scalar>(drawn: DrawnSide) -> Side<T> {
+  match drawn {
+    :free => :free
+    :value(n) => :value(T.nearest(Fraction(7 * n + 1, 3)) else panic("it's small"))
+    :slope(n) => :slope(T.nearest(Fraction(3 * n + 1, 7)) else panic("it's small"))
+  }
 }
 
 pub fn cut(point: Point, dimensions: Int) -> List<Int> {
