@@ -71,6 +71,7 @@ pub fn Stencil.apply_with_edges<T: Scalar>(
 pub type Prepared<T: Scalar> {
   pub readonly shape: List<Int>,
   whole: Region,
+  axes: List<Axis>,
   passes: List<Pass<T>>,
   // For each pass, what the walls add to every one of its points.
   from_walls: List<T>,
@@ -95,7 +96,7 @@ pub fn Stencil.prepare<T: Scalar>(
   axes = axes_of(shape, given)
   numbers = wall_numbers(given)
   passes = @passes<T>(whole, axes, h, edge_order)
-  Prepared { shape, whole, from_walls: passes.map(pass => pass.from_walls(numbers)), passes }
+  Prepared { shape, whole, axes, from_walls: from_walls(passes, numbers), passes }
 }
 
 fn Stencil.passes<T: Scalar>(
@@ -135,6 +136,16 @@ pub fn Prepared.apply(self, grid: Grid<T>) -> Grid<T> fails Problem {
   var output = Grid { region: grid.region, values: @constants() }
   for pass in @passes { pass.run(grid, edit output) }
   output
+}
+
+// Gives the walls new values and slopes, without deriving any version again. Each side has to keep
+// its kind of condition. A change that's refused changes nothing.
+pub fn Prepared.set_conditions(edit self, conditions: [Condition<T>]) fails Problem {
+  for axis, along in axes_of(@shape, conditions) {
+    if along != @axes[axis] { fail :condition_differs(axis) }
+  }
+
+  @from_walls = from_walls(@passes, wall_numbers(conditions))
 }
 
 // Returns what the walls add to each point, in the order of a grid's values.
@@ -315,10 +326,13 @@ fn Pass.new(
   Pass { part, first, taps, on_walls }
 }
 
-fn Pass.from_walls(self, numbers: Map<Wall, Fraction>) -> T fails Problem {
-  var sum = Fraction(0)
-  for wall, weight in @on_walls { sum = sum.add(weight.mul(numbers[wall])) }
-  T.nearest(sum) else fail :not_finite
+// Each sum is rounded only once, so it counts in full even if a weight wouldn't fit in a float.
+fn from_walls<T: Scalar>(passes: [Pass<T>], numbers: Map<Wall, Fraction>) -> List<T> fails Problem {
+  passes.map(pass => {
+    var sum = Fraction(0)
+    for wall, weight in pass.on_walls { sum = sum.add(weight.mul(numbers[wall])) }
+    T.nearest(sum) else fail Problem.not_finite
+  })
 }
 
 // Sets the item for each of the part's points, in a list that has one for each point of `whole`.

@@ -13,6 +13,8 @@ pub type Problem =
   | bad_shape
   // The shape that a stencil was prepared for, and the shape of the grid that it was given.
   | shapes_differ(List<Int>, List<Int>)
+  // This axis was given another kind of condition than it was prepared with.
+  | condition_differs(Int)
   | bad_spacing
   // A float was infinite or NaN, or a fraction was too large to become one.
   | not_finite
@@ -39,6 +41,7 @@ pub Problem is Shown {
         "too few points for accuracy {wanted}: these can't approximate the derivative at all"
       :bad_shape => "a grid's sizes can't be negative, and have to multiply to its number of values"
       :shapes_differ(expected, found) => "expected a grid of shape {expected}, but found {found}"
+      :condition_differs(axis) => "axis {axis} was prepared with another kind of condition"
       :bad_spacing => "the spacing has to be positive and finite"
       :not_finite => "a number isn't finite as a float"
       :out_of_range => "an offset, an order or a power of h is too large"

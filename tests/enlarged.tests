@@ -2,8 +2,8 @@
 
 import stencil { Condition, Fraction, Grid, Room, Side, Stencil, box }
 import ./helpers {
-  Axis, Drawn, DrawnCondition, EdgeOrder, Piece, Point, conditions_of, extent, most_dimensions,
-  noise, shortfall_of,
+  Axis, Drawn, DrawnCondition, EdgeOrder, Piece, Point, conditions_of, extent, float_noise,
+  most_dimensions, noise, shortfall_of,
 }
 import ./model
 
@@ -72,10 +72,7 @@ test "with every side free, conditions change nothing, to the last bit" (
   dimensions = each(1, 2)
   subject = drawn.stencil(dimensions)
   shape = List.filled_by(dimensions, axis => Int(sizes[axis]))
-  grid = Grid.new(
-    shape,
-    noise(shape, seed).values.map(value => value.to_float() else panic("it's small")),
-  )
+  grid = float_noise(shape, seed)
   all_free = List<Condition<F64>>.filled(dimensions, :sides(:free, :free))
   plain = subject.apply_with_edges(grid, 0.7, order) catch problem {
     expect subject.apply_with_edges(grid, 0.7, order, all_free) fails same and same == problem

@@ -52,19 +52,20 @@ pub type DrawnSide = free | value(Near) | slope(Near)
 // Describes a condition, for either kind of number. It wraps one time in four.
 pub data DrawnCondition { wraps: (Bool, Bool), low: DrawnSide, high: DrawnSide }
 
-pub fn conditions_of<T: Scalar>(drawn: [DrawnCondition]) -> List<Condition<T>> {
+// Another `change` gives the same kinds of condition, with other numbers.
+pub fn conditions_of<T: Scalar>(drawn: [DrawnCondition], change: Int = 0) -> List<Condition<T>> {
   drawn.map(axis => if axis.wraps == (true, true) {
     Condition<T>.wrap
   } else {
-    :sides(side_of<T>(axis.low), side_of<T>(axis.high))
+    :sides(side_of<T>(axis.low, change), side_of<T>(axis.high, -2 * change))
   })
 }
 
-fn side_of<T: Scalar>(drawn: DrawnSide) -> Side<T> {
+fn side_of<T: Scalar>(drawn: DrawnSide, change: Int) -> Side<T> {
   match drawn {
     :free => :free
-    :value(n) => :value(T.nearest(Fraction(7 * n + 1, 3)) else panic("it's small"))
-    :slope(n) => :slope(T.nearest(Fraction(3 * n + 1, 7)) else panic("it's small"))
+    :value(n) => :value(T.nearest(Fraction(7 * n + 1 + change, 3)) else panic("it's small"))
+    :slope(n) => :slope(T.nearest(Fraction(3 * n + 1 + change, 7)) else panic("it's small"))
   }
 }
 
@@ -88,6 +89,10 @@ pub fn shape_for(subject: Stencil, fits: [Int]) -> List<Int> {
 pub fn noise(shape: [Int], seed: u64) -> Grid<Fraction> {
   var rng = random.new(seed)
   Grid.sampled(shape, _ => Fraction(rng.below(2001) - 1000, rng.below(5) + 1))
+}
+
+pub fn float_noise(shape: [Int], seed: u64) -> Grid<F64> {
+  Grid.new(shape, noise(shape, seed).values.map(value => value.to_float() else panic("it's small")))
 }
 
 // Returns the same samples, with this as their first point.
