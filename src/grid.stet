@@ -148,16 +148,6 @@ pub fn Prepared.set_conditions(edit self, conditions: [Condition<T>]) fails Prob
   @from_walls = from_walls(@passes, wall_numbers(conditions))
 }
 
-// Returns what the walls add to each point, in the order of a grid's values.
-fn Prepared.constants(self) -> List<T> {
-  var constants = List.filled(@whole.count(), T.zero())
-  for at, pass in @passes {
-    if not pass.on_walls.is_empty() { pass.fill(edit constants, @whole, @from_walls[at]) }
-  }
-
-  constants
-}
-
 // A stretch of an axis that can share one pass, and the room at its first point.
 data Zone { span: Span, room: Room }
 
@@ -333,13 +323,6 @@ fn from_walls<T: Scalar>(passes: [Pass<T>], numbers: Map<Wall, Fraction>) -> Lis
     for wall, weight in pass.on_walls { sum = sum.add(weight.mul(numbers[wall])) }
     T.nearest(sum) else fail Problem.not_finite
   })
-}
-
-// Sets the item for each of the part's points, in a list that has one for each point of `whole`.
-fn Pass.fill<Item: Owned + Copy>(self, edit items: [Item], whole: Region, item: Item) {
-  for row in @part.rows_in(whole) {
-    for step in 0..@part.row_size() { items[@first + row + step] = item }
-  }
 }
 
 fn Pass.run(self, input: Grid<T>, edit output: Grid<T>) {

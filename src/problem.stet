@@ -18,6 +18,8 @@ pub type Problem =
   | bad_spacing
   // A float was infinite or NaN, or a fraction was too large to become one.
   | not_finite
+  // An entry of a matrix would lose digits as a float, or become zero.
+  | weight_too_small
   // An offset, an order or a power of h doesn't fit in an Int.
   | out_of_range
 
@@ -44,6 +46,7 @@ pub Problem is Shown {
       :condition_differs(axis) => "axis {axis} was prepared with another kind of condition"
       :bad_spacing => "the spacing has to be positive and finite"
       :not_finite => "a number isn't finite as a float"
+      :weight_too_small => "a weight of the matrix is too small for a float"
       :out_of_range => "an offset, an order or a power of h is too large"
     }
   }

@@ -76,3 +76,11 @@ pub fn Region.rows_in(self, whole: Region) -> List<Int> {
 
   rows
 }
+
+// Sets the item for each of this region's points, in the list for `whole`. It mustn't be empty.
+pub fn Region.fill<Item: Owned + Copy>(self, edit items: [Item], whole: Region, item: Item) {
+  first = whole.index_of(@first()) else panic("the region is part of the whole")
+  for row in @rows_in(whole) {
+    for step in 0..@row_size() { items[first + row + step] = item }
+  }
+}

@@ -22,6 +22,14 @@ pub fn Weight.rounded(exact: Fraction) -> Weight<T>? {
   Weight { factor: try T.nearest(grown), shrink: try T.nearest(shrink) }
 }
 
+// Returns none if multiplying the two factors would lose any of the weight.
+pub fn Weight.as_one_number(self) -> T? {
+  shrink = @shrink else return @factor
+  exact = (try shrink.exact()).mul(try @factor.exact())
+  product = try T.nearest(exact)
+  if product.exact() == exact and not exact.is_zero() { product } else { none }
+}
+
 pub fn Weight.add_products(self, edit sums: [T], samples: [T]) {
   if @shrink is some(shrink) {
     add_scaled(edit sums, samples.map(sample => T.zero().plus_product(shrink, sample)), @factor)

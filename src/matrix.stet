@@ -1,0 +1,35 @@
+// A prepared stencil as a sparse matrix A and a list b, such that applying it to f gives A f + b.
+// Rows and columns count from 0, in the order of a grid's values.
+
+part of stencil
+
+pub data Entry<T: Scalar> { row: Int, column: Int, weight: T }
+
+// Returns the entries of A, sorted by row and then by column, with no repeats and no zeros. They
+// don't depend on the walls' numbers. Applying counts a weight that's too small for a float, but no
+// entry could, so that's refused with `weight_too_small`.
+pub fn Prepared.matrix(self) -> List<Entry<T>> fails Problem {
+  var pass_of_row = List.filled(@whole.count(), 0)
+  for at, pass in @passes { pass.part.fill(edit pass_of_row, @whole, at) }
+
+  var entries = List<Entry<T>>()
+  for row, at in pass_of_row {
+    pass = @passes[at]
+    for (index, factors) in pass.taps {
+      weight = factors.as_one_number() else fail :weight_too_small
+      entries.push(Entry { row, column: index + (row - pass.first), weight })
+    }
+  }
+
+  entries
+}
+
+// Returns b, which is what the walls add to each point.
+pub fn Prepared.constants(self) -> List<T> {
+  var constants = List.filled(@whole.count(), T.zero())
+  for at, pass in @passes {
+    if not pass.on_walls.is_empty() { pass.part.fill(edit constants, @whole, @from_walls[at]) }
+  }
+
+  constants
+}
