@@ -16,6 +16,7 @@ part src/grid
 part src/matrix
 part src/wave
 part src/proofs/stencil
+part src/proofs/prepared
 
 import big { Integer }
 import ./src/fraction

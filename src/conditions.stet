@@ -41,6 +41,8 @@ data Wall { axis: Int, end: End }
 
 // Returns the exact number at each side that has one.
 fn wall_numbers<T: Scalar>(conditions: [Condition<T>]) -> Map<Wall, Fraction> fails Problem {
+  claim fails == conditions.any(condition => not condition.is_finite())
+
   var numbers = Map<Wall, Fraction>()
   for axis, condition in conditions {
     :sides(low, high) = condition else continue
@@ -87,6 +89,27 @@ type Source =
 
 // Finds the sample that's a step away from a point. The step has to be in the point's room.
 fn Axis.source(self, point: Int, step: Int) -> Source {
+  spec n = @size
+  spec i = point + step
+
+  require 0 <= point < @size
+  claim if @low is :wrap { result is :point(at) and at == i.floor_mod(n) }
+  claim if @low is not :wrap and 0 <= i < n { result is :point(at) and at == i }
+  claim if @low is :value and i < 0 { result is :value(:low) }
+  claim if @low is :slope and i < 0 { result is :mirror(at, :low) and at == -i }
+  claim if @low is not :wrap and i >= n {
+    (if @high is :value { result is :value(:high) })
+      and if @high is :slope { result is :mirror(at, :high) and (n - 1) - at == i - (n - 1) }
+  }
+
+  // A step that's in the room never reads outside the grid, or beyond a fixed value.
+  claim if @room_at(point).has(step) {
+    match result {
+      :point(at) | :mirror(at, _) => 0 <= at < n
+      :value(_) => i == -1 or i == n
+    }
+  }
+
   if @low is :wrap { return :point((point + step.floor_mod(@size)) % @size) }
 
   target = point + step
@@ -129,10 +152,26 @@ fn Placed.add(edit self, weight: Fraction, point: [Int], offset: [Int], axes: [A
 
 // Returns the weights on the samples that haven't canceled, sorted by index.
 fn Placed.taps(self) -> List<(Int, Fraction)> {
-  indexes = @on_samples.keys().sorted()
-  indexes.map(index => (index, @on_samples[index])).filter(((_, weight)) => not weight.is_zero())
+  claim every at in 1..result.size { result[at - 1].0 < result[at].0 }
+
+  indexes = @on_samples.keys().filter(index => not @on_samples[index].is_zero()).sorted()
+  prove every at in 1..indexes.size { indexes[at - 1] <= indexes[at] }
+  prove every at in 1..indexes.size { indexes[at - 1] != indexes[at] }
+  indexes.map(index => (index, @on_samples[index]))
 }
 
 fn add_weight<K: Key + Copy + Owned>(edit totals: Map<K, Fraction>, key: K, weight: Fraction) {
   totals[key] = if totals.get(key) is some(earlier) { earlier.add(weight) } else { weight }
+}
+
+// Whether each value or slope is finite.
+pub spec fn Condition.is_finite(self) -> Bool {
+  if self is :sides(low, high) { low.is_finite() and high.is_finite() }
+}
+
+pub spec fn Side.is_finite(self) -> Bool {
+  match self {
+    :free => true
+    :value(number) | :slope(number) => number.exact() is not none
+  }
 }

@@ -76,6 +76,8 @@ pub type Prepared<T: Scalar> {
   // For each pass, what the walls add to every one of its points.
   from_walls: List<T>,
 }
+  claim @axes.size == @shape.size
+  claim every pass in @passes { pass.is_in_order() }
 
 // Does all the work of `apply_with_edges` that doesn't depend on the samples, and refuses whatever
 // that would for this shape.
@@ -87,6 +89,9 @@ pub fn Stencil.prepare<T: Scalar>(
   conditions: [Condition<T>]? = none,
 ) -> Prepared<T> fails Problem {
   claim if succeeds { result.shape == shape }
+  claim if succeeds and conditions is some(each_axis) {
+    each_axis.size == @dimensions() and every condition in each_axis { condition.is_finite() }
+  }
 
   whole = Region.of_shape(shape)
   check_dimensions(@dimensions(), shape.size)
@@ -106,6 +111,10 @@ fn Stencil.passes<T: Scalar>(
   h: Fraction,
   edge_order: Accuracy,
 ) -> List<Pass<T>> fails Problem {
+  claim if succeeds {
+    every pass in result { pass.is_in_order() }
+  }
+
   if whole.is_empty() { return [] }
 
   zones = List.filled_by(@dimensions(), axis => @zones(axis, axes[axis]))
@@ -141,10 +150,20 @@ pub fn Prepared.apply(self, grid: Grid<T>) -> Grid<T> fails Problem {
 // Gives the walls new values and slopes, without deriving any version again. Each side has to keep
 // its kind of condition. A change that's refused changes nothing.
 pub fn Prepared.set_conditions(edit self, conditions: [Condition<T>]) fails Problem {
-  for axis, along in axes_of(@shape, conditions) {
+  claim if fails { identical(self, old self) }
+  claim if succeeds {
+    conditions.size == @shape.size and every condition in conditions { condition.is_finite() }
+  }
+
+  // The matrix is made from what's left alone.
+  claim identical(self, Prepared { ..old self, from_walls: @from_walls })
+
+  axes = axes_of(@shape, conditions)
+  for axis, along in axes {
     if along != @axes[axis] { fail :condition_differs(axis) }
   }
 
+  prove axes == @axes
   @from_walls = from_walls(@passes, wall_numbers(conditions))
 }
 
@@ -308,6 +327,10 @@ fn Pass.new(
   weights: [(Int, Fraction)],
   take on_walls: Map<Wall, Fraction> = Map(),
 ) -> Pass<T> fails Problem {
+  claim if succeeds {
+    result.taps.size == weights.size and every at, tap in result.taps { tap.0 == weights[at].0 }
+  }
+
   taps = weights.map(
     ((index, weight)) => (index, Weight<T>.rounded(weight) else fail Problem.not_finite)
   )
@@ -334,4 +357,9 @@ fn Pass.run(self, input: Grid<T>, edit output: Grid<T>) {
       weight.add_products(edit output.values[to..to + size], input.values[from..from + size])
     }
   }
+}
+
+// Whether each tap reads a later sample than the one before it.
+spec fn Pass.is_in_order(self) -> Bool {
+  every at in 1..@taps.size { @taps[at - 1].0 < @taps[at].0 }
 }

@@ -9,13 +9,27 @@ pub data Entry<T: Scalar> { row: Int, column: Int, weight: T }
 // don't depend on the walls' numbers. Applying counts a weight that's too small for a float, but no
 // entry could, so that's refused with `weight_too_small`.
 pub fn Prepared.matrix(self) -> List<Entry<T>> fails Problem {
+  claim if succeeds { are_in_order(result) }
+
   var pass_of_row = List.filled(@whole.count(), 0)
   for at, pass in @passes { pass.part.fill(edit pass_of_row, @whole, at) }
 
   var entries = List<Entry<T>>()
   for row, at in pass_of_row {
+    invariant are_in_order(entries)
+    invariant if entries.last() is some(last) { last.row < row }
+
     pass = @passes[at]
-    for (index, factors) in pass.taps {
+    for tap, (index, factors) in pass.taps {
+      invariant are_in_order(entries)
+      invariant if entries.last() is some(last) {
+        if tap == 0 {
+          last.row < row
+        } else {
+          last.row == row and last.column == pass.taps[tap - 1].0 + row - pass.first
+        }
+      }
+
       weight = factors.as_one_number() else fail :weight_too_small
       entries.push(Entry { row, column: index + (row - pass.first), weight })
     }
@@ -32,4 +46,12 @@ pub fn Prepared.constants(self) -> List<T> {
   }
 
   constants
+}
+
+// Whether the entries are sorted by row and then by column, with no repeats.
+pub spec fn are_in_order<T: Scalar>(entries: [Entry<T>]) -> Bool {
+  every at in 1..entries.size {
+    (before, after) = (entries[at - 1], entries[at])
+    before.row < after.row or (before.row == after.row and before.column < after.column)
+  }
 }
