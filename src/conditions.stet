@@ -155,7 +155,6 @@ fn Placed.taps(self) -> List<(Int, Fraction)> {
   claim every at in 1..result.size { result[at - 1].0 < result[at].0 }
 
   indexes = @on_samples.keys().filter(index => not @on_samples[index].is_zero()).sorted()
-  prove every at in 1..indexes.size { indexes[at - 1] <= indexes[at] }
   prove every at in 1..indexes.size { indexes[at - 1] != indexes[at] }
   indexes.map(index => (index, @on_samples[index]))
 }

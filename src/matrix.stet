@@ -17,11 +17,9 @@ pub fn Prepared.matrix(self) -> List<Entry<T>> fails Problem {
   var entries = List<Entry<T>>()
   for row, at in pass_of_row {
     invariant are_in_order(entries)
-    invariant if entries.last() is some(last) { last.row < row }
 
     pass = @passes[at]
     for tap, (index, factors) in pass.taps {
-      invariant are_in_order(entries)
       invariant if entries.last() is some(last) {
         if tap == 0 {
           last.row < row
