@@ -1,7 +1,7 @@
 # Notes
 
 ## Open questions
-- What should the matrix be when a weight is too small for a float to hold, below about 1e-308? Any prepared stencil should give a matrix, but applying counts such a weight in full, and no float entry could. For now that matrix is refused with `weight_too_small`, so that it's never wrong. Preparing for fractions gives it exactly.
+- What should a report in decimals show when its whole error term rounds to 0, as 1/12 Dx^4 does at 0 places? A power of h with no weights left should be left out, but then the report would hide the accuracy, which rule 3 forbids. For now that term gets the fewest extra places that show it: `Dx^2 + (0.1 Dx^4) h^2 + ...`. So does the derivative before an error term, since the accuracy is counted from it, and without it the error would read as what the stencil approximates.
 
 ## Rules that must always hold
 1. My weights are never rounded: adding, scaling, shifting and composing are exact.
@@ -13,6 +13,8 @@
 7. A prepared stencil gives just what applying it with edges gives, however often I use it. After I change its values and slopes, it gives just what preparing afresh would.
 8. A prepared stencil's matrix and list give just what applying it gives: exactly on fractions, and to rounding on floats. Only the list depends on my values and slopes.
 9. When every axis wraps, a composed stencil gives what its parts give in turn at every point, edges included.
+10. Each number that I'm shown in decimals is within half a unit of its exact value, in the last place that I asked for.
+11. Writing in decimals changes no stencil, and nothing about how it prints in fractions.
 
 ## Other rules
 - Each weight carries a power of the symbol h, so the sum of a slope and a curvature is reported as that sum, and not as a slope with a large error.
@@ -21,6 +23,7 @@
 - Accuracy is measured at the offset 0. A shifted central difference approximates the same derivative, but only to first order.
 - A stencil that reads only its own point, with one power of h, is exact, and has no error term or order of accuracy. In (1 + h) f[0], the h counts as an error.
 - The zero stencil has no analysis, and a request for the zero derivative is refused.
+- An exact stencil's report has no accuracy to lose, so in decimals it gets no extra places, and is 0 if its weight rounds to 0.
 - A repeated offset adds its weights in a written stencil, and counts once in a request.
 - If several stencils are equally accurate on the offsets, the answer is the one that's exact on further monomials, lowest degree and earliest axis first. A 3 by 3 square gives the five-point Laplacian.
 - A stencil that already fits its room is its own one-sided version, whatever the edge order. Otherwise that version may reach further inward than the original does.
