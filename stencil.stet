@@ -19,9 +19,10 @@ part src/proofs/stencil
 part src/proofs/prepared
 
 import big { Integer }
+import ./src/decimals { checked_places }
 import ./src/fraction
 import ./src/integers
-import ./src/notation
+import ./src/notation { Style }
 import ./src/polynomial { Monomial, Polynomial, sample, sum_in_turn, weighted_sum }
 import ./src/problem { check_dimensions }
 import ./src/interpolation
@@ -278,15 +279,24 @@ fn on_axis(coordinate: Int, axis: Int, dimensions: Dimensions) -> List<Int> {
 
 // A stencil prints as its formula, such as "(f[-1] - 2 f[0] + f[1]) / h^2".
 pub Stencil is Shown {
-  fn text(self) -> Text {
-    terms = @terms()
-    notation.added(terms.chunks_by(term => term.over_h).map(layer_text))
-  }
+  fn text(self) -> Text { @formula(:fractions) }
+}
+
+// Writes the formula with each weight rounded to `places` decimal places, from 0 to 100. A tie goes
+// away from zero, and a weight that rounds to 0 is left out.
+pub fn Stencil.in_decimals(self, places: Int) -> Text fails Problem {
+  @formula(:decimals(checked_places(places)))
+}
+
+fn Stencil.formula(self, style: Style) -> Text {
+  var terms = @terms()
+  terms.retain(term => style.shows(term.weight))
+  notation.added(terms.chunks_by(term => term.over_h).map(layer => layer_text(layer, style)))
 }
 
 // A layer is the terms that have the same power of h.
-fn layer_text(layer: [Term]) -> Text {
-  sum = notation.sum(layer.map(term => (term.weight, "f{term.offset}")))
+fn layer_text(layer: [Term], style: Style) -> Text {
+  sum = notation.sum(layer.map(term => (term.weight, "f{term.offset}")), style)
   notation.times_h(sum, -i128(layer[0].over_h))
 }
 

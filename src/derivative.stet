@@ -121,7 +121,8 @@ pub fn Derivative.scale(self, factor: Fraction) -> Derivative {
 pub Derivative is Shown {
   fn text(self) -> Text {
     notation.sum(
-      @partials().map(partial => (partial.coefficient, notation.partial(partial.orders)))
+      @partials().map(partial => (partial.coefficient, notation.partial(partial.orders))),
+      :fractions,
     )
   }
 }

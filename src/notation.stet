@@ -1,10 +1,29 @@
 // How formulas are written.
 
+import ./decimals
 import ./fraction { Fraction }
 
+// How numbers are written: exactly, or rounded to this many places.
+pub type Style = fractions | decimals(Size)
+
+// Whether the amount is written as anything but 0.
+pub fn Style.shows(self, amount: Fraction) -> Bool {
+  match self {
+    :fractions => not amount.is_zero()
+    :decimals(places) => not decimals.units(amount, places).is_zero()
+  }
+}
+
+fn Style.numeral(self, amount: Fraction) -> Text {
+  match self {
+    :fractions => "{amount}"
+    :decimals(places) => decimals.numeral(amount, places)
+  }
+}
+
 // Writes multiples of some symbols, as in "a - 1/2 b". An empty symbol stands for 1.
-pub fn sum(multiples: [(Fraction, Text)]) -> Text {
-  added(multiples.map(((coefficient, symbol)) => multiple(coefficient, symbol)))
+pub fn sum(multiples: [(Fraction, Text)], style: Style) -> Text {
+  added(multiples.map(((coefficient, symbol)) => multiple(style.numeral(coefficient), symbol)))
 }
 
 // Writes the sum of some formulas. One that begins with a minus needs no plus before it.
@@ -27,10 +46,10 @@ table sign(is_first: Bool, is_negative: Bool) -> Str {
   false | true  => " - "
 }
 
-fn multiple(amount: Fraction, symbol: Str) -> Text {
-  if symbol.is_empty() { return "{amount}" }
-  if amount == Fraction(-1) { return "-{symbol}" }
-  if amount == Fraction(1) { symbol } else { "{amount} {symbol}" }
+fn multiple(numeral: Str, symbol: Str) -> Text {
+  if symbol.is_empty() { return numeral }
+  if numeral == "-1" { return "-{symbol}" }
+  if numeral == "1" { symbol } else { "{numeral} {symbol}" }
 }
 
 pub fn power(symbol: Str, exponent: i128) -> Text {

@@ -22,6 +22,10 @@ pub type Problem =
   | weight_too_small
   // An offset, an order or a power of h doesn't fit in an Int.
   | out_of_range
+  // This number of decimal places is negative, or more than `most_places`.
+  | bad_places(Int)
+
+pub const most_places = 100
 
 // `best` is the highest accuracy that the points allow, if they can approximate the derivative at
 // all.
@@ -48,6 +52,7 @@ pub Problem is Shown {
       :not_finite => "a number isn't finite as a float"
       :weight_too_small => "a weight of the matrix is too small for a float"
       :out_of_range => "an offset, an order or a power of h is too large"
+      :bad_places(places) => "expected 0 to {most_places} decimal places, but found {places}"
     }
   }
 }

@@ -1,0 +1,57 @@
+import stencil { Derivative, Fraction, Problem, Room, Stencil, box }
+import ./helpers { curvature, lax_wendroff }
+
+fn central(order: Int, reach: Int) -> Stencil {
+  Stencil.approximating(Derivative.partial([order]), box([-reach], [reach]), accuracy: 2 * reach)
+}
+
+test "a formula's weights are rounded to the places that were asked for" {
+  expect central(1, 2).in_decimals(4)
+    == "(0.0833 f[-2] - 0.6667 f[-1] + 0.6667 f[1] - 0.0833 f[2]) / h"
+
+  edge = central(2, 4).one_sided([Room { before: 0 }])
+  expect "{edge}".starts_with("(6515/1008 f[0] - 4609/140 f[1] + ")
+  expect edge.in_decimals(3).starts_with("(6.463 f[0] - 32.921 f[1] + ")
+}
+
+test "a tie goes away from zero, and zeros at the end are dropped" {
+  expect lax_wendroff().in_decimals(2) == "0.38 f[-1] + 0.75 f[0] - 0.13 f[1]"
+  expect lax_wendroff().in_decimals(6) == "0.375 f[-1] + 0.75 f[0] - 0.125 f[1]"
+  expect Stencil.line(0, ["-1/2", "1/2", "-5/2"]).in_decimals(0) == "-f[0] + f[1] - 3 f[2]"
+}
+
+test "a weight is rounded once, from its exact value" {
+  subject = Stencil.line(0, ["1/3", "201/200"])
+  expect subject.in_decimals(2) == "0.33 f[0] + 1.01 f[1]"
+  expect subject.in_decimals(25) == "0.3333333333333333333333333 f[0] + 1.005 f[1]"
+  expect subject.in_decimals(100) == "0.{"3".repeat(100)} f[0] + 1.005 f[1]"
+  expect Stencil.line(0, ["0.44999999999999999999999"]).in_decimals(1) == "0.4 f[0]"
+}
+
+test "a weight that rounds to 1 isn't written, and one that rounds to 0 takes its sample along" {
+  subject = Stencil.line(0, ["-999/1000", "1/1000", "25/2", "100"])
+  expect subject.in_decimals(2) == "-f[0] + 12.5 f[2] + 100 f[3]"
+  expect subject.in_decimals(0) == "-f[0] + 13 f[2] + 100 f[3]"
+  expect Stencil.line(0, ["-1/1000", "9.999"]).in_decimals(2) == "10 f[1]"
+}
+
+test "a power of h with no weights left is left out" {
+  faint = curvature().scale("1/1000")
+  subject = Stencil.identity(1).add(faint)
+  expect subject.in_decimals(3) == "f[0] + (0.001 f[-1] - 0.002 f[0] + 0.001 f[1]) / h^2"
+  expect subject.in_decimals(2) == "f[0]"
+  expect faint.over_h(-3).sub(Stencil.identity(1)).in_decimals(2) == "-f[0]"
+}
+
+test "a formula with nothing left is 0" {
+  expect Stencil.line(0, ["1/3"]).in_decimals(0) == "0"
+  expect curvature().scale("-1/1000").in_decimals(2) == "0"
+  expect Stencil.zero(2).in_decimals(2) == "0"
+}
+
+test "only 0 to 100 places can be asked for" {
+  places = each(-1, 101, Int.min_value(), Int.max_value())
+  expect curvature().in_decimals(places) fails :bad_places(_)
+  expect Stencil.zero(1).in_decimals(places) fails :bad_places(_)
+  expect "{Problem.bad_places(101)}" == "expected 0 to 100 decimal places, but found 101"
+}
