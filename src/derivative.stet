@@ -119,12 +119,21 @@ pub fn Derivative.scale(self, factor: Fraction) -> Derivative {
 
 // The axes print as Dx, Dy and Dz, or as D0, D1 and so on if there are more than three.
 pub Derivative is Shown {
-  fn text(self) -> Text {
-    notation.sum(
-      @partials().map(partial => (partial.coefficient, notation.partial(partial.orders))),
-      :fractions,
-    )
-  }
+  fn text(self) -> Text { @formula(:fractions) }
+}
+
+// Writes the derivative with its coefficients rounded as `Stencil.in_decimals` rounds weights.
+pub fn Derivative.in_decimals(self, places: Int) -> Text fails Problem {
+  @formula(:decimals(checked_places(places)))
+}
+
+fn Derivative.formula(self, style: Style) -> Text {
+  var partials = @partials()
+  partials.retain(partial => style.shows(partial.coefficient))
+  notation.sum(
+    partials.map(partial => (partial.coefficient, notation.partial(partial.orders))),
+    style,
+  )
 }
 
 // What multiplies the partial derivative with these orders.

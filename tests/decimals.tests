@@ -5,6 +5,10 @@ fn central(order: Int, reach: Int) -> Stencil {
   Stencil.approximating(Derivative.partial([order]), box([-reach], [reach]), accuracy: 2 * reach)
 }
 
+fn partial(orders: [Int], coefficient: Fraction) -> Derivative {
+  Derivative.partial(orders).scale(coefficient)
+}
+
 test "a formula's weights are rounded to the places that were asked for" {
   expect central(1, 2).in_decimals(4)
     == "(0.0833 f[-2] - 0.6667 f[-1] + 0.6667 f[1] - 0.0833 f[2]) / h"
@@ -49,9 +53,19 @@ test "a formula with nothing left is 0" {
   expect Stencil.zero(2).in_decimals(2) == "0"
 }
 
+test "a derivative is written in the same style" {
+  mixed = partial([2, 0], "1/3").add(partial([1, 1], "-2/3")).add(partial([0, 2], "1/1000"))
+  expect mixed.in_decimals(2) == "0.33 Dx^2 - 0.67 Dx Dy"
+  expect mixed.in_decimals(0) == "-Dx Dy"
+  expect partial([0], "999/1000").add(partial([1], "-1/8")).in_decimals(2) == "1 - 0.13 Dx"
+  expect partial([0], "-999/1000").in_decimals(2) == "-1"
+  expect partial([0], "-1/1000").in_decimals(2) == "0"
+}
+
 test "only 0 to 100 places can be asked for" {
   places = each(-1, 101, Int.min_value(), Int.max_value())
   expect curvature().in_decimals(places) fails :bad_places(_)
   expect Stencil.zero(1).in_decimals(places) fails :bad_places(_)
+  expect Derivative.laplacian(2).in_decimals(places) fails :bad_places(_)
   expect "{Problem.bad_places(101)}" == "expected 0 to 100 decimal places, but found 101"
 }
