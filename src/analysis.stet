@@ -18,12 +18,38 @@ pub fn Analysis.accuracy(self) -> Int? { @error?.order }
 pub Analysis is Shown {
   fn text(self) -> Text {
     series = match @error {
-      some(error) => "{@derivative} + {notation.times_h("{error.derivative}", error.order)} + ..."
+      some(error) => two_terms("{@derivative}", "{error.derivative}", error.order)
       none => "{@derivative}"
     }
 
     notation.times_h(series, @h_power)
   }
+}
+
+// Writes the analysis with its coefficients rounded as `Stencil.in_decimals` rounds weights. The
+// accuracy is read from where the derivative and the error stand, so if either would round away
+// altogether, it gets the fewest extra places that show it.
+pub fn Analysis.in_decimals(self, places: Int) -> Text fails Problem {
+  wanted = checked_places(places)
+  series = match @error {
+    some(error) => two_terms(
+      @derivative.kept_in_sight(wanted),
+      error.derivative.kept_in_sight(wanted),
+      error.order,
+    )
+    none => @derivative.formula(:decimals(wanted))
+  }
+
+  if series == "0" { series } else { notation.times_h(series, @h_power) }
+}
+
+fn two_terms(derivative: Str, error: Str, order: Int) -> Text {
+  "{derivative} + {notation.times_h(error, order)} + ..."
+}
+
+fn Derivative.kept_in_sight(self, places: Size) -> Text {
+  needed = @partials().map(partial => decimals.places_to_show(partial.coefficient)).min()
+  @formula(:decimals(max(places, needed else 0)))
 }
 
 // Finds the first two terms of the stencil's Taylor series that aren't exactly zero.

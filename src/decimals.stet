@@ -15,6 +15,19 @@ pub fn units(amount: Fraction, places: Size) -> Integer {
   scaled.div_rounded(amount.denominator, :half_up) else panic("a denominator is never zero")
 }
 
+// Returns the fewest places at which the amount doesn't round to 0.
+pub fn places_to_show(amount: Fraction) -> Size {
+  require not amount.is_zero()
+
+  var places: Size = 0, doubled = amount.numerator.abs().mul_int(2)
+  while doubled.compare(amount.denominator) < 0 {
+    doubled = doubled.mul_int(10)
+    places += 1
+  }
+
+  places
+}
+
 // Writes the rounded amount, as in "-0.25" or "100".
 pub fn numeral(amount: Fraction, places: Size) -> Text {
   rounded = units(amount, places)

@@ -1,5 +1,5 @@
-import stencil { Derivative, Fraction, Problem, Room, Stencil, box }
-import ./helpers { curvature, lax_wendroff }
+import stencil { Analysis, Derivative, ErrorTerm, Fraction, Problem, Room, Stencil, box }
+import ./helpers { backward, curvature, forward, lax_wendroff, slope }
 
 fn central(order: Int, reach: Int) -> Stencil {
   Stencil.approximating(Derivative.partial([order]), box([-reach], [reach]), accuracy: 2 * reach)
@@ -62,10 +62,59 @@ test "a derivative is written in the same style" {
   expect partial([0], "-1/1000").in_decimals(2) == "0"
 }
 
+test "a report is written in the same style" {
+  expect central(1, 2).analyze().in_decimals(4) == "Dx + (-0.0333 Dx^5) h^4 + ..."
+  expect lax_wendroff().analyze().in_decimals(2) == "1 + (-0.5 Dx) h + ..."
+  expect curvature().over_h(1).analyze().in_decimals(2) == "(Dx^2 + (0.08 Dx^4) h^2 + ...) / h"
+
+  uneven = curvature().along(0, 2).add(curvature().along(1, 2).scale("1/100"))
+  expect uneven.analyze().in_decimals(2) == "Dx^2 + 0.01 Dy^2 + (0.08 Dx^4) h^2 + ..."
+  expect uneven.analyze().in_decimals(1) == "Dx^2 + (0.1 Dx^4) h^2 + ..."
+}
+
+test "a report's error gets more places if it would round away" {
+  expect curvature().analyze().in_decimals(0) == "Dx^2 + (0.1 Dx^4) h^2 + ..."
+  expect central(1, 4).analyze().in_decimals(2) == "Dx + (-0.002 Dx^9) h^8 + ..."
+
+  nudge = forward()
+    .sub(backward())
+    .scale(Fraction.parse("0.{"0".repeat(200)}7") else panic("it's a number"))
+  expect slope().add(nudge).analyze().in_decimals(each(0, 100))
+    == "Dx + (0.{"0".repeat(199)}1 Dx^2) h + ..."
+}
+
+test "the derivative that an error is counted from gets more places too" {
+  expect Stencil.line(0, ["-0.999", "1"]).analyze().in_decimals(2) == "0.001 + (Dx) h + ..."
+  expect slope().scale("1/200").analyze().in_decimals(1) == "0.01 Dx + (0.001 Dx^3) h^2 + ..."
+}
+
+test "an exact stencil's report may round to 0" {
+  third = Stencil.line(0, ["1/3"]).over_h(2).analyze()
+  expect third.in_decimals(1) == "(0.3) / h^2"
+  expect third.in_decimals(0) == "0"
+}
+
+test "a report that was built by hand with a zero error reads as it does in fractions" {
+  error = ErrorTerm { order: 2, derivative: partial([3], "0") }
+  report = Analysis { derivative: partial([1], "1"), h_power: 0, error }
+  expect report.in_decimals(2) == "{report}"
+}
+
+test "writing in decimals leaves the printing in fractions as it was" {
+  report = curvature().analyze()
+  expect report.in_decimals(3) == "Dx^2 + (0.083 Dx^4) h^2 + ..."
+  expect "{report}" == "Dx^2 + (1/12 Dx^4) h^2 + ..."
+
+  step = lax_wendroff()
+  expect step.in_decimals(0) == "f[0]"
+  expect step == lax_wendroff() and "{step}" == "3/8 f[-1] + 3/4 f[0] - 1/8 f[1]"
+}
+
 test "only 0 to 100 places can be asked for" {
   places = each(-1, 101, Int.min_value(), Int.max_value())
   expect curvature().in_decimals(places) fails :bad_places(_)
   expect Stencil.zero(1).in_decimals(places) fails :bad_places(_)
   expect Derivative.laplacian(2).in_decimals(places) fails :bad_places(_)
+  expect curvature().analyze().in_decimals(places) fails :bad_places(_)
   expect "{Problem.bad_places(101)}" == "expected 0 to 100 decimal places, but found 101"
 }
