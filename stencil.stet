@@ -285,6 +285,8 @@ pub Stencil is Shown {
 // Writes the formula with each weight rounded to `places` decimal places, from 0 to 100. A tie goes
 // away from zero, and a weight that rounds to 0 is left out.
 pub fn Stencil.in_decimals(self, places: Int) -> Text fails Problem {
+  claim succeeds == (0 <= places <= 100)
+
   @formula(:decimals(checked_places(places)))
 }
 

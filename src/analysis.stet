@@ -30,6 +30,8 @@ pub Analysis is Shown {
 // accuracy is read from where the derivative and the error stand, so if either would round away
 // altogether, it gets the fewest extra places that show it.
 pub fn Analysis.in_decimals(self, places: Int) -> Text fails Problem {
+  claim succeeds == (0 <= places <= 100)
+
   wanted = checked_places(places)
   series = match @error {
     some(error) => two_terms(
@@ -48,8 +50,21 @@ fn two_terms(derivative: Str, error: Str, order: Int) -> Text {
 }
 
 fn Derivative.kept_in_sight(self, places: Size) -> Text {
-  needed = @partials().map(partial => decimals.places_to_show(partial.coefficient)).min()
-  @formula(:decimals(max(places, needed else 0)))
+  @formula(:decimals(places_to_show_any(@partials(), places)))
+}
+
+fn places_to_show_any(partials: [Partial], wanted: Size) -> Size {
+  proved require every partial in partials { partial.coefficient.top() != 0 }
+  claim result >= wanted
+  claim if partials.size > 0 { shows_any(partials, result) }
+  claim every fewer in wanted..result { not shows_any(partials, fewer) }
+
+  needed = partials.map(partial => decimals.places_to_show(partial.coefficient)).min()
+  max(wanted, needed else 0)
+}
+
+spec fn shows_any(partials: [Partial], places: Int) -> Bool {
+  any partial in partials { decimals.is_half_a_unit_or_more(partial.coefficient, places) }
 }
 
 // Finds the first two terms of the stencil's Taylor series that aren't exactly zero.

@@ -124,6 +124,8 @@ pub Derivative is Shown {
 
 // Writes the derivative with its coefficients rounded as `Stencil.in_decimals` rounds weights.
 pub fn Derivative.in_decimals(self, places: Int) -> Text fails Problem {
+  claim succeeds == (0 <= places <= 100)
+
   @formula(:decimals(checked_places(places)))
 }
 
