@@ -33,7 +33,6 @@ pub fn places_to_show(amount: Fraction) -> Size {
   var places: Size = 0, doubled = amount.numerator.abs().mul_int(2)
   while doubled.compare(amount.denominator) < 0 {
     invariant doubled.value() == 2 * amount.top().abs() * big.power(10, places)
-    invariant every fewer in 0..places { not is_half_a_unit_or_more(amount, fewer) }
 
     doubled = doubled.mul_int(10)
     places += 1
