@@ -1,7 +1,7 @@
 # Notes
 
 ## Open questions
-- What should a report in decimals show when its whole error term rounds to 0, as 1/12 Dx^4 does at 0 places? A power of h with no weights left should be left out, but then the report would hide the accuracy, which rule 3 forbids. For now that term gets the fewest extra places that show it: `Dx^2 + (0.1 Dx^4) h^2 + ...`. So does the derivative before an error term, since the accuracy is counted from it, and without it the error would read as what the stencil approximates.
+None.
 
 ## Rules that must always hold
 1. My weights are never rounded: adding, scaling, shifting and composing are exact.
