@@ -13,6 +13,7 @@ part src/design
 part src/edges
 part src/conditions
 part src/grid
+part src/sweep
 part src/matrix
 part src/wave
 part src/proofs/stencil

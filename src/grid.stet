@@ -41,7 +41,7 @@ pub fn Stencil.apply<T: Scalar>(self, grid: Grid<T>, spacing: T) -> Grid<T> fail
       (grid.region.index_of(sampled) else panic("the stencil fits"), weight)
     })
 
-    Pass<T>.new(region, region, weights).run(grid, edit output)
+    Pass<T>.new(region, region, weights).sweep.run([], grid, edit output)
   }
 
   output
@@ -72,12 +72,13 @@ pub type Prepared<T: Scalar> {
   pub readonly shape: List<Int>,
   whole: Region,
   axes: List<Axis>,
+  rings: List<Ring>,
   passes: List<Pass<T>>,
   // For each pass, what the walls add to every one of its points.
   from_walls: List<T>,
 }
   claim @axes.size == @shape.size
-  claim every pass in @passes { pass.is_in_order() }
+  claim every pass in @passes { pass.sweep.is_in_order() }
 
 // Does all the work of `apply_with_edges` that doesn't depend on the samples, and refuses whatever
 // that would for this shape.
@@ -101,7 +102,8 @@ pub fn Stencil.prepare<T: Scalar>(
   axes = axes_of(shape, given)
   numbers = wall_numbers(given)
   passes = @passes<T>(whole, axes, h, edge_order)
-  Prepared { shape, whole, axes, from_walls: from_walls(passes, numbers), passes }
+  rings = @rings(axes)
+  Prepared { shape, whole, axes, rings, from_walls: from_walls(passes, numbers), passes }
 }
 
 fn Stencil.passes<T: Scalar>(
@@ -112,7 +114,7 @@ fn Stencil.passes<T: Scalar>(
   edge_order: Accuracy,
 ) -> List<Pass<T>> fails Problem {
   claim if succeeds {
-    every pass in result { pass.is_in_order() }
+    every pass in result { pass.sweep.is_in_order() }
   }
 
   if whole.is_empty() { return [] }
@@ -143,7 +145,7 @@ pub fn Prepared.apply(self, grid: Grid<T>) -> Grid<T> fails Problem {
   if grid.shape() != @shape { fail :shapes_differ(@shape, grid.shape()) }
 
   var output = Grid { region: grid.region, values: @constants() }
-  for pass in @passes { pass.run(grid, edit output) }
+  for pass in @passes { pass.sweep.run(@rings, grid, edit output) }
   output
 }
 
@@ -167,20 +169,18 @@ pub fn Prepared.set_conditions(edit self, conditions: [Condition<T>]) fails Prob
   @from_walls = from_walls(@passes, wall_numbers(conditions))
 }
 
-// A stretch of an axis that can share one pass, and the room at its first point.
+// A span of an axis that can share one pass, and the room at its first point.
 data Zone { span: Span, room: Room }
 
+// An axis that wraps has the same room everywhere, so it's one zone.
 fn Stencil.zones(self, axis: Int, along: Axis) -> List<Zone> {
-  starts = if along.low is :wrap {
-    @starts_on_ring(axis, along.size)
-  } else {
-    @starts_between_edges(axis, along.size)
-  }
+  starts = if along.low is :wrap { [0].list() } else { @starts_between_edges(axis, along.size) }
+  spans_from(starts, along.size).map(span => Zone { span, room: along.room_at(span.start) })
+}
 
-  List.filled_by(starts.size, at => Zone {
-    span: Span { start: starts[at], end: starts.get(at + 1) else along.size },
-    room: along.room_at(starts[at]),
-  })
+// Each span ends where the next one starts, and the last at `end`.
+fn spans_from(starts: [Int], end: Int) -> List<Span> {
+  List.filled_by(starts.size, at => Span { start: starts[at], end: starts.get(at + 1) else end })
 }
 
 // Each point near an edge is a zone of its own, and all those between make up one more.
@@ -198,13 +198,6 @@ fn Stencil.starts_between_edges(self, axis: Int, size: Int) -> List<Int> {
   }
 
   starts
-}
-
-// A zone starts wherever a step comes round to the first sample, so even a long step makes only
-// one.
-fn Stencil.starts_on_ring(self, axis: Int, size: Int) -> List<Int> {
-  starts = @terms().map(term => (size - term.offset[axis].floor_mod(size)) % size)
-  Set.of([0] + starts).keys().sorted()
 }
 
 // A caller whose edge order is refused may ask for `best` instead, so every zone has to be able to
@@ -308,14 +301,9 @@ fn Stencil.reach(self, axis: Int) -> (Int, Int) {
   if steps.is_empty() { (0, 0) } else { (steps[0], steps[steps.size - 1]) }
 }
 
-// What fills in one part of an output. It uses only sizes and indexes, so it suits any grids of the
-// shapes that it was made for, wherever they start.
+// What a version comes to on one part of an output.
 type Pass<T: Scalar> {
-  part: Region,
-  // The index of the part's first point in the output.
-  first: Int,
-  // Each tap has the index of the sample that it reads for that point.
-  taps: List<(Int, Weight<T>)>,
+  sweep: Sweep<T>,
   // The weight on each wall's number, which is the same at all of the part's points.
   on_walls: Map<Wall, Fraction>,
 }
@@ -328,7 +316,8 @@ fn Pass.new(
   take on_walls: Map<Wall, Fraction> = Map(),
 ) -> Pass<T> fails Problem {
   claim if succeeds {
-    result.taps.size == weights.size and every at, tap in result.taps { tap.0 == weights[at].0 }
+    result.sweep.taps.size == weights.size
+      and every at, tap in result.sweep.taps { tap.0 == weights[at].0 }
   }
 
   taps = weights.map(
@@ -336,7 +325,7 @@ fn Pass.new(
   )
 
   first = output.index_of(part.first()) else panic("the part is in the output")
-  Pass { part, first, taps, on_walls }
+  Pass { sweep: Sweep { part, first, taps }, on_walls }
 }
 
 // Each sum is rounded only once, so it counts in full even if a weight wouldn't fit in a float.
@@ -346,20 +335,4 @@ fn from_walls<T: Scalar>(passes: [Pass<T>], numbers: Map<Wall, Fraction>) -> Lis
     for wall, weight in pass.on_walls { sum = sum.add(weight.mul(numbers[wall])) }
     T.nearest(sum) else fail Problem.not_finite
   })
-}
-
-fn Pass.run(self, input: Grid<T>, edit output: Grid<T>) {
-  size = @part.row_size()
-  input_rows = @part.rows_in(input.region)
-  for row, output_row in @part.rows_in(output.region) {
-    for (index, weight) in @taps {
-      (to, from) = (@first + output_row, index + input_rows[row])
-      weight.add_products(edit output.values[to..to + size], input.values[from..from + size])
-    }
-  }
-}
-
-// Whether each tap reads a later sample than the one before it.
-spec fn Pass.is_in_order(self) -> Bool {
-  every at in 1..@taps.size { @taps[at - 1].0 < @taps[at].0 }
 }

@@ -11,36 +11,51 @@ pub data Entry<T: Scalar> { row: Int, column: Int, weight: T }
 pub fn Prepared.matrix(self) -> List<Entry<T>> fails Problem {
   claim if succeeds { are_in_order(result) }
 
-  var pass_of_row = List.filled(@whole.count(), 0)
-  for at, pass in @passes { pass.part.fill(edit pass_of_row, @whole, at) }
+  sweeps = @straight_sweeps()
+  var sweep_of_row = List.filled(@whole.count(), 0)
+  for at, sweep in sweeps { sweep.part.fill(edit sweep_of_row, @whole, at) }
 
   var entries = List<Entry<T>>()
-  for row, at in pass_of_row {
+  for row, at in sweep_of_row {
     invariant are_in_order(entries)
 
-    pass = @passes[at]
-    for tap, (index, factors) in pass.taps {
+    sweep = sweeps[at]
+    for tap, (index, factors) in sweep.taps {
       invariant if entries.last() is some(last) {
         if tap == 0 {
           last.row < row
         } else {
-          last.row == row and last.column == pass.taps[tap - 1].0 + row - pass.first
+          last.row == row and last.column == sweep.taps[tap - 1].0 + row - sweep.first
         }
       }
 
       weight = factors.as_one_number() else fail :weight_too_small
-      entries.push(Entry { row, column: index + (row - pass.first), weight })
+      entries.push(Entry { row, column: index + (row - sweep.first), weight })
     }
   }
 
   entries
 }
 
+// Cuts the passes along every ring, so that each tap stays at one distance from its point.
+fn Prepared.straight_sweeps(self) -> List<Sweep<T>> {
+  claim every sweep in result { sweep.is_in_order() }
+
+  var sweeps = @passes.map(pass => pass.sweep)
+  for ring in @rings {
+    sweeps = sweeps.flat_map(sweep => ring.stretches.map(stretch => sweep.turned_to(stretch, ring)))
+  }
+
+  sweeps
+}
+
 // Returns b, which is what the walls add to each point.
 pub fn Prepared.constants(self) -> List<T> {
   var constants = List.filled(@whole.count(), T.zero())
   for at, pass in @passes {
-    if not pass.on_walls.is_empty() { pass.part.fill(edit constants, @whole, @from_walls[at]) }
+    if not pass.on_walls.is_empty() {
+      pass.sweep.part.fill(edit constants, @whole, @from_walls[at])
+    }
   }
 
   constants

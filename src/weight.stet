@@ -33,6 +33,9 @@ pub fn Weight.as_one_number(self) -> T? {
 pub fn Weight.add_products(self, edit sums: [T], samples: [T]) {
   if @shrink is some(shrink) {
     add_scaled(edit sums, samples.map(sample => T.zero().plus_product(shrink, sample)), @factor)
+  } else if sums.size == 1 {
+    // Beside a wall on the last axis, each row is one point, which isn't worth a vector call.
+    sums[0] = sums[0].plus_product(@factor, samples[0])
   } else {
     add_scaled(edit sums, samples, @factor)
   }

@@ -1,8 +1,8 @@
 // Wide stencils on axes that wrap. A test that runs too long fails, so these also limit the work.
 
 import random
-import stencil { Condition, Fraction, Grid, Stencil, box }
-import ./helpers { Axis, most_dimensions }
+import stencil { Condition, Fraction, Grid, Stencil }
+import ./helpers { Axis, float_noise, most_dimensions }
 
 // Returns up to 100 weights that are scattered far along each axis that wraps. They stay within a
 // step of the center along the other axes.
@@ -74,4 +74,19 @@ test "it gives what wrapping the grid by hand gives" (
   })
 
   expect subject.apply_with_edges(grid, 1.0, 1, conditions) == by_hand
+}
+
+test "it rounds just as its matrix does" (
+  mirrored: Axis?,
+  sizes: [Points; most_dimensions],
+  seed: u64,
+) {
+  dimensions = each(1..=most_dimensions)
+  conditions = rings_and_mirror(dimensions, mirrored)
+  grid = float_noise(List.filled_by(dimensions, axis => Int(sizes[axis])), seed)
+  prepared = scattered(conditions, seed).over_h(1).prepare(grid.shape(), 0.7, 1, conditions)
+
+  var sums = prepared.constants()
+  for entry in prepared.matrix() { sums[entry.row] += entry.weight * grid.values[entry.column] }
+  expect sums == prepared.apply(grid).values
 }
