@@ -2,6 +2,7 @@ import math { pi }
 import stencil { Complex, Fraction, Grid, Stencil }
 import ./helpers {
   Drawn, backward, curvature, extent, forward, laplacian, most_dimensions, shape_for, slope,
+  smoother,
 }
 
 fn is_close(found: F64?, expected: F64) -> Bool {
@@ -58,6 +59,27 @@ test "a wave that the stencil removes has no strength and no phase" {
   // This is (1 - h) f[0].
   effect = Stencil.identity(1).sub(Stencil.identity(1).over_h(-1)).effect_on_wave([1.0], 1.0)
   expect effect.amplitude_ratio() == 0.0 and effect.phase_error() is none
+}
+
+fn repeated(step: Stencil, times: Int) -> Stencil {
+  var steps = Stencil.identity(step.dimensions())
+  for _ in 0..times { steps = steps.compose(step) }
+  steps
+}
+
+test "a thousand heat steps leave nothing of the shortest wave" {
+  set_time_limit(120s)
+  steps = repeated(smoother(), 1000)
+  shortest = steps.effect_on_wave([pi], 1.0)
+  expect shortest.factor == Complex { real: 0.0, imaginary: 0.0 }
+  expect shortest.amplitude_ratio() == 0.0 and shortest.phase_error() == 0.0
+  expect steps.effect_on_wave([1.0], 1.0).factor.real.is_near(3.766776944324e-114, 1e-126)
+}
+
+test "a wave that's too weak for a float still has its phase" {
+  effect = repeated(Stencil.line(0, ["1/2", "1/2"]), 1000).effect_on_wave([3.0], 1.0)
+  expect effect.factor == Complex { real: 0.0, imaginary: 0.0 }
+  expect effect.phase_error() is some(error) and error.is_near(-1.681288415921, 1e-12)
 }
 
 test "a forward difference is half a step ahead, and a little weak" {
