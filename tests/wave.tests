@@ -1,8 +1,8 @@
 import math { pi }
 import stencil { Complex, Fraction, Grid, Stencil }
 import ./helpers {
-  Drawn, backward, curvature, extent, forward, laplacian, most_dimensions, shape_for, slope,
-  smoother,
+  Drawn, Point, cut, backward, curvature, extent, forward, laplacian, most_dimensions, shape_for,
+  slope, smoother,
 }
 
 fn is_close(found: F64?, expected: F64) -> Bool {
@@ -80,6 +80,38 @@ test "a wave that's too weak for a float still has its phase" {
   effect = repeated(Stencil.line(0, ["1/2", "1/2"]), 1000).effect_on_wave([3.0], 1.0)
   expect effect.factor == Complex { real: 0.0, imaginary: 0.0 }
   expect effect.phase_error() is some(error) and error.is_near(-1.681288415921, 1e-12)
+}
+
+type Width = Int where 2 <= it <= 3
+type Doublings = Int where 0 <= it <= 8
+type Closeness = Int where 1 <= it <= 53
+
+// A mean of evenly spaced samples removes the wave that goes round once across them. The nearer a
+// wave is to that one, the more of the sum cancels. A test that runs too long fails.
+test "many steps do to a wave what one does in turn, however little they leave" (
+  width: Width,
+  doublings: Doublings,
+  closeness: Closeness,
+  direction: Point,
+  eighths: [i8; most_dimensions],
+) {
+  dimensions = each(1, most_dimensions)
+  var stride = cut(direction, dimensions)
+  stride[0] = 1 + stride[0].abs()
+  var k = List.filled_by(dimensions, axis => if axis == 0 { 0.0 } else { F64(eighths[axis]) / 8.0 })
+  turn = (1.0 - F64(0.5).powi(closeness)) * 2.0 * pi / F64(width)
+  k[0] = (turn - phase(k, stride)) / (0.5 * F64(stride[0]))
+
+  step = Stencil.of(List.filled_by(width, at => (stride.map(by => by * at), Fraction(1, width))))
+  var steps = copy step
+  for _ in 0..doublings { steps = steps.compose(steps) }
+
+  (once, at_once) = (step.effect_on_wave(k, 0.5), steps.effect_on_wave(k, 0.5))
+  expected = once.factor.abs().powi(1 << doublings)
+  expect at_once.amplitude_ratio() is some(ratio)
+    and ratio.is_near(expected, 1e-12 * expected + 1e-320)
+  expect at_once.phase_error() is some(error)
+    and ((error - F64(1 << doublings) * once.factor.angle()) / 2.0).sin().abs() < 1e-12
 }
 
 test "a forward difference is half a step ahead, and a little weak" {
