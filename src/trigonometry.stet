@@ -2,38 +2,43 @@
 //
 // On a long wave, a stencil's terms cancel almost entirely, and adding them as floats would leave
 // only rounding noise. So they're added in fixed point, with as many bits as the answer turns out
-// to need.
+// to need. A wave that's damped away may need a hundred thousand, so only one series is summed for
+// each axis, and the rest is done in as few long products as possible.
 
 import big { Integer }
 import ./fraction { Fraction, common_denominator }
 import ./integers
 
-// Stands for weight * e^(i * angle), with the angle in radians.
-pub data Phasor { weight: Fraction, angle: Fraction }
+// Stands for weight * e^(i * angle). Each step of the offset adds its axis's angle, in radians.
+pub data Phasor { weight: Fraction, offset: List<Int> }
 
 pub type Component = real | imaginary
 
 // A sum is good enough once it's this many bits larger than its rounding errors.
 const significant_bits = 64
 
-// These absorb the rounding of each term of a series.
+// These absorb the rounding of each term of a series, and of each product.
 const guard_bits = 32
 
-// Returns one component of the sum. It's exactly zero if the true one is.
-pub fn sum(phasors: [Phasor], component: Component) -> Fraction {
-  terms = independent(phasors, component)
+// Returns one component of the sum. It's exactly zero if the true one is. It's quickest if the
+// phasors are sorted by offset.
+pub fn sum(phasors: [Phasor], angles: [Fraction], component: Component) -> Fraction {
+  terms = independent(phasors, angles, component)
   if terms.is_empty() { return "0" }
 
   denominator = common_denominator(terms.map(term => term.weight))
+  whole = terms.map(term => (term.offset, term.weight.numerator_over(denominator)))
+  var noise = integers.zero
+  for (_, weight) in whole { noise = noise.add(weight.abs().mul_int(2)) }
+
+  // A power's rounding errors grow in proportion to its number of steps.
+  steps = terms.sum(term => term.offset.sum(step => i128(step).abs()))
+  extra_bits = guard_bits + Integer.from_i128(steps).magnitude.bit_length()
+
   var bits = 2 * significant_bits
   loop {
-    var total = integers.zero, noise = integers.zero
-    for term in terms {
-      weight = term.weight.numerator_over(denominator)
-      total = total.add(weight.mul(on_unit_circle(term.angle, component, bits)))
-      noise = noise.add(weight.abs().mul_int(2))
-    }
-
+    var powers = Powers { angles, scale: bits + extra_bits }
+    total = powers.weighted_sum(whole).coordinate(component).shr(extra_bits)
     if total.abs().compare(noise.shl(significant_bits)) > 0 {
       return Fraction.from_integers(total, denominator.shl(bits))
     }
@@ -44,60 +49,129 @@ pub fn sum(phasors: [Phasor], component: Component) -> Fraction {
 
 // Merges equal and opposite angles, and drops what adds nothing. If anything is left, its sum isn't
 // zero, by the Lindemann-Weierstrass theorem. That's why the search for enough bits ends.
-fn independent(phasors: [Phasor], component: Component) -> List<Phasor> {
-  var weights = Map<Fraction, Fraction>()
-  for Phasor { weight, angle } in phasors {
+fn independent(phasors: [Phasor], angles: [Fraction], component: Component) -> List<Phasor> {
+  var by_angle = Map<Fraction, Phasor>()
+  for Phasor { weight, offset } in phasors {
+    angle = dot(angles, offset)
+    edit merged = by_angle.get_or_insert(angle.abs(), Phasor { weight: "0", offset })
     sign = match component {
       :real => 1
-      :imaginary => angle.sign()
+      :imaginary => angle.sign() * dot(angles, merged.offset).sign()
     }
 
-    edit merged = weights.get_or_insert(angle.abs(), "0")
-    merged = merged.add(weight.mul(Fraction(sign)))
+    merged.weight = merged.weight.add(weight.mul(Fraction(sign)))
   }
 
-  weights.map((angle, weight) => Phasor { weight, angle }).filter(term => not term.weight.is_zero())
+  by_angle.values().filter(term => not term.weight.is_zero())
 }
 
-// Returns the cosine or the sine of the angle, times 2^bits, to within 2.
-fn on_unit_circle(angle: Fraction, component: Component, bits: Size) -> Integer {
+fn dot(angles: [Fraction], offset: [Int]) -> Fraction {
+  var total = Fraction(0)
+  for axis, step in offset { total = total.add(angles[axis].mul(Fraction(step))) }
+  total
+}
+
+// Remembers e^(i * angle), times 2^scale, for each list of steps that it has been asked for.
+type Powers { angles: [Fraction], scale: Size, known: Map<List<i128>, Fixed> = Map() }
+
+// The weights are short beside the powers. So the terms are summed in blocks, each measured from
+// its own first offset. On a lattice the blocks then share their powers, and each needs only one
+// long product, which carries the total back to the block before it.
+fn Powers.weighted_sum(edit self, terms: [(List<Int>, Integer)]) -> Fixed {
+  var total = Fixed {}
+  blocks = terms.chunks(terms.size.isqrt()).list()
+  for at, block in reverse blocks {
+    start = block[0].0
+    for (offset, weight) in block { total = total.add(@between(start, offset).times(weight)) }
+
+    before = if at == 0 { List.filled(start.size, 0) } else { blocks[at - 1][0].0 }
+    total = total.mul(@between(before, start), @scale)
+  }
+
+  total
+}
+
+fn Powers.between(edit self, from: [Int], to: [Int]) -> Fixed {
+  @after(List.filled_by(from.size, axis => i128(to[axis]) - from[axis]))
+}
+
+// allow(may-not-terminate): each call turns round, splits off an axis or halves a step.
+fn Powers.after(edit self, steps: [i128]) -> Fixed {
+  axis = steps.find_where(step => step != 0) else return Fixed { real: integers.one.shl(@scale) }
+  if @known.get(steps) is some(power) { return power }
+
+  is_alone = steps[axis + 1..].all(step => step == 0)
+  power = if steps[axis] < 0 {
+    @after(steps.map(step => -step)).conjugate()
+  } else if is_alone and steps[axis] == 1 {
+    on_unit_circle(@angles[axis], @scale)
+  } else {
+    var part = List.filled(steps.size, i128(0)), rest = copy steps
+    part[axis] = if is_alone { steps[axis] / 2 } else { steps[axis] }
+    rest[axis] -= part[axis]
+    first = @after(part)
+    first.mul(@after(rest), @scale)
+  }
+
+  @known[steps] = power
+  power
+}
+
+// Returns the cosine and the sine of the angle, times 2^bits, each to within 2.
+fn on_unit_circle(angle: Fraction, bits: Size) -> Fixed {
   // The angle is halved until its series converges quickly. Each squaring that undoes that loses a
   // bit.
   halvings = max(0, angle.binary_exponent() + 2)
   scale = bits + guard_bits + halvings
-  var point = exp_i(quotient(angle.numerator.shl(scale - halvings), angle.denominator), scale)
-  for _ in 0..halvings { point = point.squared(scale) }
-
-  coordinate = match component {
-    :real => point.real
-    :imaginary => point.imaginary
-  }
-
-  coordinate.shr(scale - bits)
+  var point = exp_i(angle.numerator, angle.denominator.shl(halvings), scale)
+  for _ in 0..halvings { point = point.mul(point, scale) }
+  point.shr(scale - bits)
 }
 
-// A complex number, times 2^scale.
-data Fixed { real: Integer, imaginary: Integer }
-
-// Sums the series of e^(i * angle), for an angle that's also times 2^scale.
-fn exp_i(angle: Integer, scale: Size) -> Fixed {
+// Sums the series of e^(i * above / below). The angle stays a ratio, which keeps each product
+// short.
+fn exp_i(above: Integer, below: Integer, scale: Size) -> Fixed {
   var real = integers.zero, imaginary = integers.zero
   var term = integers.one.shl(scale), degree = 0
   while not term.is_zero() {
     if degree % 2 == 0 { real = real.add(term) } else { imaginary = imaginary.add(term) }
     degree += 1
-    term = quotient(term.mul(angle).shr(scale), Integer.from_int(degree))
+    term = quotient(term.mul(above), below.mul_int(degree))
     if degree % 2 == 0 { term = term.neg() }  // Every second factor of i makes a -1.
   }
 
   Fixed { real, imaginary }
 }
 
-fn Fixed.squared(self, scale: Size) -> Fixed {
-  Fixed {
-    real: @real.mul(@real).sub(@imaginary.mul(@imaginary)).shr(scale),
-    imaginary: @real.mul(@imaginary).mul_int(2).shr(scale),
+// A complex number, times 2^scale.
+data Fixed { real: Integer = integers.zero, imaginary: Integer = integers.zero }
+
+fn Fixed.coordinate(self, component: Component) -> Integer {
+  match component {
+    :real => @real
+    :imaginary => @imaginary
   }
+}
+
+fn Fixed.conjugate(self) -> Fixed { Fixed { real: @real, imaginary: @imaginary.neg() } }
+
+fn Fixed.add(self, other: Fixed) -> Fixed {
+  Fixed { real: @real.add(other.real), imaginary: @imaginary.add(other.imaginary) }
+}
+
+fn Fixed.times(self, factor: Integer) -> Fixed {
+  Fixed { real: @real.mul(factor), imaginary: @imaginary.mul(factor) }
+}
+
+fn Fixed.mul(self, other: Fixed, scale: Size) -> Fixed {
+  Fixed {
+    real: @real.mul(other.real).sub(@imaginary.mul(other.imaginary)),
+    imaginary: @real.mul(other.imaginary).add(@imaginary.mul(other.real)),
+  }.shr(scale)
+}
+
+fn Fixed.shr(self, bits: Size) -> Fixed {
+  Fixed { real: @real.shr(bits), imaginary: @imaginary.shr(bits) }
 }
 
 fn quotient(number: Integer, divisor: Integer) -> Integer {

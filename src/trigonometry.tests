@@ -26,13 +26,47 @@ fn is_within(found: Fraction, expected: Fraction, margin: Fraction) -> Bool {
 test "a sine or a cosine is within 2 of its last place" {
   angle = Fraction(each(-170, -22, -1, 0, 1, 2, 3, 5, 11, 44, 100), 7)
   (component, bits) = (each(Component.all), each(128, 256))
-  found = Fraction.from_integers(on_unit_circle(angle, component, bits), integers.one.shl(bits))
+  found = Fraction.from_integers(
+    on_unit_circle(angle, bits).coordinate(component),
+    integers.one.shl(bits),
+  )
   expect is_within(found, series(angle, component), half_to_the(bits - 1))
 }
 
 test "a sum is right to 64 bits, however many of its bits cancel" {
   angle = half_to_the(each(0..110)).mul("9/7")
-  found = sum([Phasor { weight: "1", angle }, Phasor { weight: "-1", angle: "0" }], :real)
+  found =
+    sum([Phasor { weight: "1", offset: [1] }, Phasor { weight: "-1", offset: [0] }], [angle], :real)
   expected = series(angle, :real).sub("1")
   expect is_within(found, expected, expected.abs().mul(half_to_the(64)))
+}
+
+test "so it is when its offsets are as far apart as they can be" {
+  (least, most) = (Int.min_value(), Int.max_value())
+  angles = [half_to_the(62).mul("9/7"), half_to_the(63).mul("-2/3")]
+  offsets: List<List<Int>> = [
+    [least, most],
+    [least + 1, least],
+    [-5, most],
+    [most, least],
+    [most, 3],
+  ]
+  component = each(Component.all)
+
+  // The last weight cancels the first 200 bits of the others.
+  var expected = Fraction(0)
+  for offset in offsets[..4] {
+    expected = expected.add(series(dot(angles, offset), component))
+  }
+
+  last = series(dot(angles, offsets[4]), component)
+  weight = half_to_the(200).sub(expected.div(last) else panic("it isn't zero"))
+  expected = expected.add(weight.mul(last))
+
+  phasors = offsets.map(offset => Phasor {
+    weight: if offset == offsets[4] { weight } else { "1" },
+    offset,
+  })
+
+  expect is_within(sum(phasors, angles, component), expected, expected.abs().mul(half_to_the(64)))
 }

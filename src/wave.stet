@@ -27,11 +27,11 @@ pub fn Stencil.effect_on_wave(self, wavenumbers: [F64], spacing: F64) -> WaveEff
   h = exact_spacing(spacing)
   k = wavenumbers.map(wavenumber => Fraction.from_float(wavenumber) else fail Problem.not_finite)
 
-  phasors = @weights_at(h)
-    .map(((offset, weight)) => trigonometry.Phasor { weight, angle: dot(k, offset).mul(h) })
+  phasors = @weights_at(h).map(((offset, weight)) => trigonometry.Phasor { weight, offset })
+  angles = k.map(wavenumber => wavenumber.mul(h))
   factor = Unrounded {
-    real: trigonometry.sum(phasors, :real),
-    imaginary: trigonometry.sum(phasors, :imaginary),
+    real: trigonometry.sum(phasors, angles, :real),
+    imaginary: trigonometry.sum(phasors, angles, :imaginary),
   }
 
   ideal = @ideal_factor(k, h)
@@ -43,12 +43,6 @@ pub fn Stencil.effect_on_wave(self, wavenumbers: [F64], spacing: F64) -> WaveEff
       phase_error: quotient.angle(),
     }),
   }
-}
-
-fn dot(k: [Fraction], offset: [Int]) -> Fraction {
-  var sum = Fraction(0)
-  for axis, step in offset { sum = sum.add(k[axis].mul(Fraction(step))) }
-  sum
 }
 
 // Each derivative along an axis multiplies the wave by i times that axis's wavenumber.
