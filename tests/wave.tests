@@ -1,5 +1,5 @@
 import math { pi }
-import stencil { Complex, Fraction, Grid, Stencil }
+import stencil { Complex, Derivative, Fraction, Grid, Stencil, box }
 import ./helpers {
   Drawn, Point, cut, backward, curvature, extent, forward, laplacian, most_dimensions, shape_for,
   slope, smoother,
@@ -131,6 +131,23 @@ test "they're right on the longest waves" {
   k = each(1e-100, 1e-161, 1e-300)
   effect = forward().compose(forward()).effect_on_wave([k], 1.0)
   expect is_close(effect.amplitude_ratio(), 1.0) and is_close(effect.phase_error(), k)
+}
+
+// Returns the most accurate stencil for a derivative on the offsets from -reach to reach.
+fn centered(order: Int, reach: Int) -> Stencil {
+  Stencil.approximating(Derivative.partial([order]), box([-reach], [reach]), accuracy: 1)
+}
+
+test "the phase error of a sum of derivatives falls as the grid is refined" {
+  (spacing, expected) = each(
+    (1e-3, 6.34920454545e-28),
+    (1e-4, 6.34920633117e-36),
+    (1e-6, 6.34920634920e-52),
+    (1e-8, 6.34920634921e-68),
+  )
+
+  effect = centered(1, 4).add(centered(2, 4)).effect_on_wave([1.0], spacing)
+  expect effect.phase_error() is some(error) and error.is_near(expected, 1e-12 * expected)
 }
 
 test "they're right on the largest factors" {
