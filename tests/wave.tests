@@ -1,9 +1,10 @@
 import math { pi }
 import stencil { Complex, Derivative, Fraction, Grid, Stencil, box }
 import ./helpers {
-  Drawn, Point, cut, backward, curvature, extent, forward, laplacian, most_dimensions, shape_for,
-  slope, smoother,
+  Drawn, Near, Point, cut, backward, curvature, extent, forward, laplacian, most_dimensions,
+  shape_for, slope, smoother,
 }
+import ./model
 
 fn is_close(found: F64?, expected: F64) -> Bool {
   found is some(value) and (value - expected).abs() <= 1e-14 * expected.abs()
@@ -148,6 +149,63 @@ test "the phase error of a sum of derivatives falls as the grid is refined" {
 
   effect = centered(1, 4).add(centered(2, 4)).effect_on_wave([1.0], spacing)
   expect effect.phase_error() is some(error) and error.is_near(expected, 1e-12 * expected)
+}
+
+type Order = Int where 1 <= it <= 4
+type Reach = Int where 2 <= it <= 4
+data Summand { thirds: Near, order: Order, reach: Reach, is_along_y: Bool }
+
+// From here on, each term of a series is far below the last bit of the one before it.
+type Halvings = Int where 80 <= it <= 300
+
+test "a phase error is what the stencil's series says, however small it is" (
+  summands: [Summand; 3],
+  quarters: [i8; 2],
+  halvings: Halvings,
+) {
+  var subject = Stencil.zero(2)
+  for Summand { thirds, order, reach, is_along_y } in summands {
+    subject =
+      subject.add(centered(order, reach).along(Int(is_along_y), 2).scale(Fraction(thirds, 3)))
+  }
+
+  k = quarters.map(count => Fraction(Int(count), 4))
+  (real, imaginary) = series_on_wave(subject, 0, k)
+  square = real.mul(real).add(imaginary.mul(imaginary))
+  if square.is_zero() { return }
+
+  // The first term that turns the phase decides it. From h^15 on, that's too little for a float.
+  var expected = 0.0
+  for h_power in 1..15 {
+    (along, across) = series_on_wave(subject, h_power, k)
+    turn = across.mul(real).sub(along.mul(imaginary)).div(square) else panic("that isn't zero")
+    if turn.is_zero() { continue }
+    expected = (turn.to_float() else panic("it's small")).ldexp(-halvings * h_power)
+    break
+  }
+
+  effect =
+    subject.effect_on_wave(quarters.map(count => F64(count) / 4.0), F64(1.0).ldexp(-halvings))
+  expect effect.phase_error() is some(error)
+    and error.is_near(expected, 4.0 * F64.epsilon() * expected.abs() + F64.from_bits(1))
+}
+
+// Returns the real and imaginary parts of what multiplies h^h_power in a wave's factor.
+fn series_on_wave(subject: Stencil, h_power: Int, k: [Fraction]) -> (Fraction, Fraction) {
+  var real = Fraction(0), imaginary = Fraction(0)
+  for partial in model.series_term(subject.terms(), h_power) {
+    var product = (copy partial.coefficient, Fraction(0))
+    for axis, order in partial.orders {
+      for _ in 0..order {
+        product = (product.1.mul(k[axis]).neg(), product.0.mul(k[axis]))
+      }
+    }
+
+    real = real.add(product.0)
+    imaginary = imaginary.add(product.1)
+  }
+
+  (real, imaginary)
 }
 
 test "they're right on the largest factors" {
