@@ -39,6 +39,6 @@ None.
 - `apply` keeps each point's coordinates, and gives a value wherever all the samples exist, even outside the grid for a shifted stencil. A grid that's too small gives an empty one.
 - The spacing has to be positive. Samples that are NaN or infinite spread as they do in any float arithmetic.
 - On a grid of floats, a weight that's too large for a float is refused, and one that's too small for a float still counts in full.
-- A wave's factor keeps a float's precision however long the wave is, until it's too small for a float and rounds toward zero. Its amplitude ratio and phase error are right even then. A factor or an ideal that's too large for a float is refused, and a ratio that's too large is infinite.
+- A wave's factor keeps a float's precision however long the wave is, until it's too small for a float and rounds toward zero. Its amplitude ratio and phase error are right even then, and a phase error keeps a float's precision until it's too small for a float itself. A factor or an ideal that's too large for a float is refused, and a ratio that's too large is infinite.
 - A wave that's exactly reversed has a phase error of pi, and not -pi.
 - Offsets, orders and powers of h are Ints, and a result that would overflow one is refused. So is an edge order whose version would need more than 2^56 samples along an axis with no end. Only time and memory limit the size of anything else. A number of dimensions that no memory could hold, 2^56 or more, panics.

@@ -31,7 +31,7 @@ import ./src/ratio { total }
 import ./src/scalar
 import ./src/region { Region, Span }
 import ./src/taylor
-import ./src/trigonometry
+import ./src/trigonometry { Phasor }
 import ./src/weight { Weight }
 
 pub type Fraction = fraction.Fraction

@@ -14,15 +14,17 @@ pub data Phasor { weight: Fraction, offset: List<Int> }
 
 pub type Component = real | imaginary
 
-// A sum is good enough once it's this many bits larger than its rounding errors.
-const significant_bits = 64
-
 // These absorb the rounding of each term of a series, and of each product.
 const guard_bits = 32
 
-// Returns one component of the sum. It's exactly zero if the true one is. It's quickest if the
-// phasors are sorted by offset.
-pub fn sum(phasors: [Phasor], angles: [Fraction], component: Component) -> Fraction {
+// Returns one component of the sum, which errs by less than its size over 2^significant_bits. It's
+// exactly zero if the true one is. It's quickest if the phasors are sorted by offset.
+pub fn sum(
+  phasors: [Phasor],
+  angles: [Fraction],
+  component: Component,
+  significant_bits: Size,
+) -> Fraction {
   terms = independent(phasors, angles, component)
   if terms.is_empty() { return "0" }
 

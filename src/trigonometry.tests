@@ -33,12 +33,12 @@ test "a sine or a cosine is within 2 of its last place" {
   expect is_within(found, series(angle, component), half_to_the(bits - 1))
 }
 
-test "a sum is right to 64 bits, however many of its bits cancel" {
-  angle = half_to_the(each(0..110)).mul("9/7")
-  found =
-    sum([Phasor { weight: "1", offset: [1] }, Phasor { weight: "-1", offset: [0] }], [angle], :real)
+test "a sum is right to the bits that are asked for, however many others cancel" {
+  (angle, bits) = (half_to_the(each(0..110)).mul("9/7"), each(64, 128))
+  phasors = [Phasor { weight: "1", offset: [1] }, Phasor { weight: "-1", offset: [0] }]
+  found = sum(phasors, [angle], :real, bits)
   expected = series(angle, :real).sub("1")
-  expect is_within(found, expected, expected.abs().mul(half_to_the(64)))
+  expect is_within(found, expected, expected.abs().mul(half_to_the(bits)))
 }
 
 test "so it is when its offsets are as far apart as they can be" {
@@ -68,5 +68,9 @@ test "so it is when its offsets are as far apart as they can be" {
     offset,
   })
 
-  expect is_within(sum(phasors, angles, component), expected, expected.abs().mul(half_to_the(64)))
+  expect is_within(
+    sum(phasors, angles, component, 64),
+    expected,
+    expected.abs().mul(half_to_the(64)),
+  )
 }

@@ -27,14 +27,10 @@ pub fn Stencil.effect_on_wave(self, wavenumbers: [F64], spacing: F64) -> WaveEff
   h = exact_spacing(spacing)
   k = wavenumbers.map(wavenumber => Fraction.from_float(wavenumber) else fail Problem.not_finite)
 
-  phasors = @weights_at(h).map(((offset, weight)) => trigonometry.Phasor { weight, offset })
+  phasors = @weights_at(h).map(((offset, weight)) => Phasor { weight, offset })
   angles = k.map(wavenumber => wavenumber.mul(h))
-  factor = Unrounded {
-    real: trigonometry.sum(phasors, angles, :real),
-    imaginary: trigonometry.sum(phasors, angles, :imaginary),
-  }
-
   ideal = @ideal_factor(k, h)
+  factor = precise_factor(phasors, angles, ideal)
   WaveEffect {
     factor: factor.rounded() else fail :not_finite,
     ideal: ideal.rounded() else fail :not_finite,
@@ -42,6 +38,37 @@ pub fn Stencil.effect_on_wave(self, wavenumbers: [F64], spacing: F64) -> WaveEff
       amplitude_ratio: quotient.abs(),
       phase_error: quotient.angle(),
     }),
+  }
+}
+
+// A float has 53 bits, and these leave some to spare.
+const float_bits = 60
+
+// Anything below 2^-1075 rounds to 0 as a float.
+const underflow_bits = 1075
+
+// Returns a factor that's precise enough to give its phase error to a float's precision too. That
+// error comes from the difference of two products, which on a long wave can cancel almost entirely.
+// They cancel exactly only if both are zero, by the Lindemann-Weierstrass theorem, so this ends.
+fn precise_factor(phasors: [Phasor], angles: [Fraction], ideal: Unrounded) -> Unrounded {
+  var bits = 64
+  loop {
+    factor = Unrounded {
+      real: trigonometry.sum(phasors, angles, :real, bits),
+      imaginary: trigonometry.sum(phasors, angles, :imaginary, bits),
+    }
+
+    (ahead, behind) = (factor.imaginary.mul(ideal.real), factor.real.mul(ideal.imaginary))
+    share_left = ahead.sub(behind).div(ahead) else return factor
+    spare_bits = bits - float_bits
+    if share_left.numerator.abs().shl(spare_bits).compare(share_left.denominator) >= 0 {
+      return factor
+    }
+
+    // A difference that's too small for a float matters only if it decides between pi and -pi.
+    is_reversed = factor.real.sign() != ideal.real.sign()
+    if spare_bits > underflow_bits and not is_reversed { return factor }
+    bits *= 2
   }
 }
 

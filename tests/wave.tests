@@ -247,6 +247,20 @@ test "a reversed wave is half a turn ahead" {
   expect slope().effect_on_wave([each(4.0, -4.0)], 1.0).phase_error() == pi
 }
 
+test "a wave that's nearly reversed is on the right side of half a turn" {
+  spacing = each(1e-8, 1e-100, 1e-300)
+  h = Fraction.from_float(spacing) else panic("it's finite")
+
+  // At this spacing, the term in h along y is -2 times the derivative along x.
+  both = centered(1, 4).add(centered(2, 4))
+  weight = Fraction(-2).div(h) else panic("it isn't 0")
+  subject = both.along(0, 2).add(both.along(1, 2).over_h(-1).scale(weight))
+
+  // Alone, the sum is a little ahead for k = 1, and a little behind for k = -1.
+  k = each(1.0, -1.0)
+  expect subject.effect_on_wave([k, k], spacing).phase_error() == -k * pi
+}
+
 test "a ratio that's too large for a float is infinite" {
   // The wave runs almost along y, where there's only the error term.
   damped = slope().along(0, 2).add(curvature().along(1, 2).over_h(-1))
