@@ -24,6 +24,28 @@ test "a square of offsets gives the textbook stencils" {
     == slope().along(0, 2).compose(slope().along(1, 2))
 }
 
+fn nine_to_the_fourth() -> List<List<Int>> { box([-4, -4, -4, -4], [4, 4, 4, 4]) }
+
+fn eighth_order(order: Int, axis: Int) -> Stencil {
+  Stencil.approximating(Derivative.partial([order]), box([-4], [4]), 8).along(axis, 4)
+}
+
+test "the Laplacian on a box in four dimensions is the sum of the bends" {
+  var bends = Stencil.zero(4)
+  for axis in 0..4 { bends = bends.add(eighth_order(2, axis)) }
+  found = Stencil.approximating(Derivative.laplacian(4), nine_to_the_fourth(), 8)
+  expect found == bends and found.terms().size == 33
+  expect found.terms().any(term => term.offset == [0, 0, 0, 0] and term.weight == "-205/18")
+  expect Stencil.approximating(Derivative.laplacian(4), nine_to_the_fourth(), 9) fails problem
+    and problem == :too_few_points(Shortfall { wanted: 9, best: 8 })
+}
+
+test "a mixed derivative on that box, listed backward, is two slopes composed" {
+  found =
+    Stencil.approximating(Derivative.partial([1, 1, 0, 0]), nine_to_the_fourth().reversed(), 8)
+  expect found == eighth_order(1, 0).compose(eighth_order(1, 1)) and found.terms().size == 64
+}
+
 test "a sum can be possible where its parts aren't" {
   cross: List<List<Int>> = [[0, 0], [1, 1], [1, -1], [-1, 1], [-1, -1]]
   expect "{Stencil.approximating(Derivative.laplacian(2), cross, 2)}"
