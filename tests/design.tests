@@ -1,4 +1,5 @@
-import stencil { Derivative, Fraction, Shortfall, Stencil, box }
+import random
+import stencil { Derivative, Fraction, Partial, Shortfall, Stencil, box }
 import ./helpers {
   Axis, Drawn, Few, Near, Point, curvature, cut, laplacian, most_dimensions, slope,
 }
@@ -163,12 +164,7 @@ test "so is a request on each subset of a small square" {
 // A multiple of a partial derivative, with an axis for each time that it differentiates.
 data Summand { thirds: Near, axes: [Axis?; 3] }
 
-test "so is a request for a sum, in any number of dimensions" (
-  summands: [Summand; 3],
-  drawn: [Point],
-  extra: Few,
-) {
-  dimensions = each(1..=most_dimensions)
+fn sum_of(summands: [Summand], dimensions: Int) -> Derivative {
   var sum = Derivative.laplacian(dimensions).scale("0")
   for summand in summands {
     var orders = List.filled(dimensions, 0)
@@ -176,6 +172,16 @@ test "so is a request for a sum, in any number of dimensions" (
     sum = sum.add(Derivative.partial(orders).scale(Fraction(summand.thirds, 3)))
   }
 
+  sum
+}
+
+test "so is a request for a sum, in any number of dimensions" (
+  summands: [Summand; 3],
+  drawn: [Point],
+  extra: Few,
+) {
+  dimensions = each(1..=most_dimensions)
+  sum = sum_of(summands, dimensions)
   if sum.partials().is_empty() { return }
   expect_as_modeled(sum, drawn.map(point => cut(point, dimensions)), extra + 1)
 }
@@ -196,6 +202,75 @@ test "so is a request on about the offsets of a stencil that would do" (
   if left_out is some(at) { offsets.remove(Int(at) % offsets.size) }
   for point in added { offsets.push(cut(point else continue, dimensions)) }
   expect_as_modeled(known.analyze().derivative, offsets, extra + 1)
+}
+
+type Side = Int where 1 <= it <= 9
+type Gap = Int where 1 <= it <= 3
+
+// The points of a box along one axis. They needn't be next to each other.
+data Line { first: Near, size: Side, gap: Gap }
+
+fn Line.steps(self) -> List<Int> {
+  List.filled_by(@size, at => @first + (at - @size / 2) * @gap)
+}
+
+fn shuffled_box(lines: [List<Int>], seed: u64) -> List<List<Int>> {
+  var offsets: List<List<Int>> = [[]], rng = random.new(seed)
+  for line in lines {
+    offsets = offsets.flat_map(start => line.map(step => start + [step]))
+  }
+
+  rng.shuffle(edit offsets)
+  offsets
+}
+
+test "so is a request on a small box, whole or with a point missing" (
+  summands: [Summand; 3],
+  lines: [Line; most_dimensions],
+  extra: Few,
+  seed: u64,
+) {
+  (dimensions, longest) = each((1, 9), (2, 4), (3, 3), (4, 2))
+  sum = sum_of(summands, dimensions)
+  if sum.partials().is_empty() { return }
+
+  offsets =
+    shuffled_box(lines[..dimensions].map(line => line.steps().first_items(longest).list()), seed)
+  expect_as_modeled(sum, offsets[each(0, 1)..], extra + 1)
+}
+
+// This is too large for the model. A test that runs too long fails, so it also limits the work.
+test "on any box up to 9^4, each partial derivative is composed from its lines" (
+  summands: [Summand; 3],
+  lines: [Line; most_dimensions],
+  seed: u64,
+) {
+  sum = sum_of(summands, most_dimensions)
+  if sum.partials().is_empty() { return }
+
+  offsets = shuffled_box(lines.map(line => line.steps()), seed)
+  var expected = Stencil.zero(most_dimensions)
+  for Partial { orders, coefficient } in sum.partials() {
+    var product = Stencil.identity(most_dimensions).scale(coefficient)
+    for axis, line in lines {
+      if orders[axis] >= line.size {
+        expect Stencil.approximating(sum, offsets, 1) fails :too_few_points(Shortfall {
+          wanted: 1,
+          best: none,
+        })
+
+        return
+      }
+
+      points = line.steps().map(step => [step].list())
+      along = Stencil.approximating(Derivative.partial([orders[axis]]), points, 1)
+      product = product.compose(along.along(axis, most_dimensions))
+    }
+
+    expected = expected.add(product)
+  }
+
+  expect Stencil.approximating(sum, offsets, 1) == expected
 }
 
 fn expect_as_modeled(derivative: Derivative, offsets: [List<Int>], wanted: Int) {
