@@ -4,11 +4,14 @@
 // tried from the lowest degree up, and each whose equation is independent of the earlier ones is
 // kept, until there's one for each point. A skipped equation is settled by those before it. So if
 // any weights are exact up to some degree, these are.
+//
+// On a whole box, the monomials that are kept are just those whose exponent on each axis is below
+// the box's number of steps there. So the same weights can be found an axis at a time.
 
 import big { Integer }
 import ./fraction { Fraction }
 import ./integers { divide_exactly, factorials, gcd }
-import ./polynomial { Polynomial }
+import ./polynomial { Monomial, Polynomial }
 
 // `row` has a coefficient for each point, and then the right side. The pivot is the first point
 // whose coefficient isn't zero, and later equations have a zero there.
@@ -17,6 +20,78 @@ data Equation { row: List<Integer>, pivot: Int }
 // Returns a weight for each of the points, which have to be distinct. The exponents of `partials`
 // are the orders of derivatives.
 pub fn weights(points: [List<Int>], partials: Polynomial) -> List<Fraction> {
+  lines =
+    List.filled_by(partials.variables, axis => Set.of(points.map(point => point[axis])).keys())
+  if is_whole_box(points.size, lines) {
+    by_axes(points, lines, partials)
+  } else {
+    by_elimination(points, partials)
+  }
+}
+
+// Each line has the steps that the points take along one axis, which needn't be evenly spaced.
+fn is_whole_box(points: Int, lines: [List<Int>]) -> Bool {
+  var count = 1
+  for line in lines { count = count.checked_mul(line.size) else return false }
+  count == points
+}
+
+// On each axis in turn, this replaces an order of derivative by the weighted steps that give it.
+fn by_axes(points: [List<Int>], lines: [List<Int>], partials: Polynomial) -> List<Fraction> {
+  // A polynomial through n samples has no derivative of order n or more.
+  var monomials = partials.monomials()
+  for axis, line in lines {
+    monomials.retain(monomial => monomial.exponents[axis] < line.size)
+  }
+
+  for axis, line in lines {
+    var spread = List<Monomial>()
+    for order, same_order in monomials.group_by(monomial => monomial.exponents[axis]) {
+      for at, weight in on_line(line, order) {
+        for monomial in same_order {
+          var exponents = copy monomial.exponents
+          exponents[axis] = line[at]
+          spread.push(Monomial { exponents, coefficient: monomial.coefficient.mul(weight) })
+        }
+      }
+    }
+
+    monomials = Polynomial.of(lines.size, spread).monomials()
+  }
+
+  by_point = Map.of(monomials, monomial => (monomial.exponents, monomial.coefficient))
+  points.map(point => by_point.get(point) else "0")
+}
+
+// Each step's weight is the derivative at 0 of the polynomial that's 1 there and 0 at the others.
+fn on_line(steps: [Int], order: Int) -> List<Fraction> {
+  // These are the coefficients of the product of each (x - step), from the highest power down.
+  var product: List<Integer> = [integers.one]
+  for step in steps {
+    product.push(integers.zero)
+    for at in reverse 1..product.size {
+      product[at] = product[at].sub(product[at - 1].mul_int(step))
+    }
+  }
+
+  factorial = factorials([order])
+  steps.map(step => {
+    // Dividing the product by (x - step) leaves this coefficient on x^order.
+    var coefficient = integers.zero
+    for higher in product[..steps.size - order] {
+      coefficient = coefficient.mul_int(step).add(higher)
+    }
+
+    var at_step = integers.one
+    for other in steps {
+      if other != step { at_step = at_step.mul(Integer.from_int(step).sub_int(other)) }
+    }
+
+    Fraction.from_integers(coefficient.mul(factorial), at_step)
+  })
+}
+
+fn by_elimination(points: [List<Int>], partials: Polynomial) -> List<Fraction> {
   var equations = List<Equation>()
   var monomials: List<List<Int>> = [List.filled(partials.variables, 0)]
   while equations.size < points.size {
