@@ -1,7 +1,8 @@
 import stencil { Fraction, Grid, Room, Shortfall, Stencil, box }
 import ./helpers {
-  Axis, Drawn, EdgeOrder, Near, Piece, Point, backward, curvature, cut, extent, forward, laplacian,
-  lax_wendroff, most_dimensions, noise, shape_for, shortfall_of, slope, smoother,
+  Axis, Drawn, EdgeOrder, Near, Piece, Point, backward, curvature, cut, exact, extent, forward,
+  laplacian, lax_wendroff, most_dimensions, noise, rounded, shape_for, shortfall_of, slope,
+  smoother,
 }
 import ./model
 
@@ -71,7 +72,7 @@ test "floats give what fractions give, to rounding, at any scale" (
   var size = Fraction(0)
   for (_, weight) in weights { size = size.add(weight.abs().mul(largest)) }
 
-  // A sum that's too large for a float overflows, as in any float arithmetic.
+  // Sums that could overflow are left to overflow.tests.
   if size.mul("2").to_float() is none { return }
   margin = F64(weights.size + 2) * (F64.epsilon() * rounded(size) + 4.0 * F64.from_bits(1))
 
@@ -80,9 +81,6 @@ test "floats give what fractions give, to rounding, at any scale" (
   expect found.size == expected.size
   for at, value in found { expect (value - rounded(expected[at])).abs() <= margin }
 }
-
-fn exact(number: F64) -> Fraction { Fraction.from_float(number) else panic("it's finite") }
-fn rounded(number: Fraction) -> F64 { number.to_float() else panic("it fits in a float") }
 
 test "applying gives the plain sum, wherever its samples exist" (
   drawn: Drawn,

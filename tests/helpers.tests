@@ -105,3 +105,19 @@ pub fn shortfall_of(subject: Stencil, rooms: [Room], order: Int) -> Shortfall? {
   _ = subject.one_sided(rooms, order) catch :too_few_points(shortfall) { return shortfall }
   none
 }
+
+pub fn exact(number: F64) -> Fraction { Fraction.from_float(number) else panic("it's finite") }
+pub fn rounded(number: Fraction) -> F64 { number.to_float() else panic("it fits in a float") }
+
+pub fn exact_condition(condition: Condition<F64>) -> Condition<Fraction> {
+  :sides(low, high) = condition else return :wrap
+  :sides(exact_side(low), exact_side(high))
+}
+
+fn exact_side(side: Side<F64>) -> Side<Fraction> {
+  match side {
+    :free => :free
+    :value(number) => :value(exact(number))
+    :slope(number) => :slope(exact(number))
+  }
+}

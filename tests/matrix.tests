@@ -1,7 +1,7 @@
-import stencil { Condition, Entry, Fraction, Grid, Prepared, Scalar, Side, Stencil }
+import stencil { Entry, Fraction, Grid, Prepared, Scalar, Stencil }
 import ./helpers {
-  Axis, Drawn, DrawnCondition, EdgeOrder, Near, Piece, Point, conditions_of, curvature, float_noise,
-  laplacian, most_dimensions, noise, slope,
+  Axis, Drawn, DrawnCondition, EdgeOrder, Near, Piece, Point, conditions_of, curvature, exact,
+  exact_condition, float_noise, laplacian, most_dimensions, noise, rounded, slope,
 }
 
 fn listed<T: Scalar>(prepared: Prepared<T>) -> List<(Int, Int, T)> {
@@ -164,20 +164,4 @@ test "on floats, they're the exact ones rounded once, and give what applying giv
   var sums = floats.constants()
   for Entry { row, column, weight } in floats.matrix() { sums[row] += weight * grid.values[column] }
   expect sums == floats.apply(grid).values
-}
-
-fn exact(number: F64) -> Fraction { Fraction.from_float(number) else panic("it's finite") }
-fn rounded(number: Fraction) -> F64 { number.to_float() else panic("it fits in a float") }
-
-fn exact_condition(condition: Condition<F64>) -> Condition<Fraction> {
-  :sides(low, high) = condition else return :wrap
-  :sides(exact_side(low), exact_side(high))
-}
-
-fn exact_side(side: Side<F64>) -> Side<Fraction> {
-  match side {
-    :free => :free
-    :value(number) => :value(exact(number))
-    :slope(number) => :slope(exact(number))
-  }
 }

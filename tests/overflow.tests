@@ -1,7 +1,10 @@
 // Samples and weights whose products are too large for a float.
 
-import stencil { Grid }
-import ./helpers { curvature }
+import random
+import stencil { Fraction, Grid, Stencil }
+import ./helpers {
+  Drawn, DrawnCondition, conditions_of, curvature, exact, exact_condition, shape_for,
+}
 
 fn line(values: [F64]) -> Grid<F64> { Grid.new([values.size], values) }
 
@@ -22,4 +25,97 @@ test "samples that aren't finite spread as they do in floats" {
   expect curvature().apply(line([1.0, F64.nan(), 1.0]), 1.0).values[0].is_nan()
   expect curvature().apply(line([1.0, F64.infinity(), 1.0]), 1.0).values == [-F64.infinity()]
   expect curvature().apply(line([F64.infinity(), 1e308, 1.0]), 1.0).values[0].is_nan()
+}
+
+// How large the samples are, and how large a spacing makes the weights.
+table Scale | sample: F64     | spacing: F64 {
+  largest   | F64.max_value() | 1.0
+  fine      | 1e303           | 1e-3
+  finer     | 1e308           | 1e-30
+  both      | 1e150           | 1e-53
+  weights   | 1e10            | 1e-100
+}
+
+// Most samples are level, so that large products often cancel. A few are tiny.
+fn rough(shape: [Int], size: F64, seed: u64) -> Grid<F64> {
+  var rng = random.new(seed)
+  Grid.sampled(shape, _ => match rng.below(8) {
+    0 => size * (2.0 * rng.float() - 1.0)
+    1 => 1e-310
+    else => size
+  })
+}
+
+fn exact_grid(grid: Grid<F64>) -> Grid<Fraction> { Grid.new(grid.shape(), grid.values.map(exact)) }
+
+// Rounding may cost a share of `size`, which is at least the sum of the products' sizes.
+fn expect_to_rounding(found: F64, expected: Fraction, size: Fraction) {
+  if found.is_finite() {
+    expect exact(found).sub(expected).abs().sub(size.mul(exact(1e-14))).sign() <= 0
+  } else {
+    expect expected.to_float() is none and found == F64(expected.sign()) * F64.infinity()
+  }
+}
+
+test "finite samples give the exact answer to rounding, or an infinity if it's too large" (
+  drawn: Drawn,
+  scale: Scale,
+  seed: u64,
+) {
+  subject = drawn.stencil(each(1, 2, 3)).over_h(1)
+  grid = rough(shape_for(subject, [3, 2, 2]), scale.sample, seed)
+  var size = Fraction(0)
+  for (_, weight) in subject.weights_at(exact(scale.spacing)) {
+    size = size.add(weight.abs().mul(exact(scale.sample)))
+  }
+
+  expected = subject.apply(exact_grid(grid), exact(scale.spacing)).values
+  for at, found in subject.apply(grid, scale.spacing).values {
+    expect_to_rounding(found, expected[at], size)
+  }
+}
+
+type Points = Int where 1 <= it <= 6
+
+test "so they do with edges, beside samples that spread as they do in floats" (
+  drawn: Drawn,
+  conditions: [DrawnCondition; 2],
+  sizes: [Points; 2],
+  scale: Scale,
+  spoiled_at: u8,
+  seed: u64,
+) {
+  dimensions = each(1, 2)
+  subject = drawn.stencil(dimensions).over_h(1)
+  walls = conditions_of<F64>(conditions[..dimensions])
+  shape = List.filled_by(dimensions, axis => Int(sizes[axis]))
+  floats = subject.prepare(shape, scale.spacing, 1, walls) catch :too_few_points(_) { return }
+  fractions = subject.prepare(shape, exact(scale.spacing), 1, walls.map(exact_condition))
+
+  grid = rough(shape, scale.sample, seed)
+  var samples = copy grid.values
+  spoiled = each<F64?>(none, F64.nan(), F64.infinity())
+  if spoiled is some(sample) { samples[Int(spoiled_at) % samples.size] = sample }
+
+  var bounds = fractions.constants().map(constant => constant.abs())
+  for entry in fractions.matrix() {
+    bounds[entry.row] = bounds[entry.row].add(entry.weight.abs().mul(exact(scale.sample)))
+  }
+
+  var plain = floats.constants(), is_spoiled = List.filled(samples.size, false)
+  for entry in floats.matrix() {
+    plain[entry.row] += entry.weight * samples[entry.column]
+    if not samples[entry.column].is_finite() { is_spoiled[entry.row] = true }
+  }
+
+  expected = fractions.apply(exact_grid(grid)).values
+  for at, found in subject.apply_with_edges(
+    Grid.new(shape, samples),
+    scale.spacing,
+    1,
+    walls,
+  ).values {
+    if is_spoiled[at] or plain[at].is_finite() { expect found.bits() == plain[at].bits() }
+    if not is_spoiled[at] { expect_to_rounding(found, expected[at], bounds[at]) }
+  }
 }
