@@ -38,6 +38,7 @@ None.
 - Whatever `apply_with_edges` would refuse for a shape, a spacing and conditions is refused when a stencil is prepared for them. After that, applying refuses only a grid of another shape. A grid may start at any point, and keeps its coordinates.
 - `apply` keeps each point's coordinates, and gives a value wherever all the samples exist, even outside the grid for a shifted stencil. A grid that's too small gives an empty one.
 - The spacing has to be positive. Samples that are NaN or infinite spread as they do in any float arithmetic.
+- A point that reads only finite samples is never NaN. If its sum overflows on the way, it gets the exact answer rounded once, which is an infinity only if that's too large for a float. A point that reads a NaN or an infinity keeps its plain sum, so an infinity beside a product that overflows can give NaN.
 - On a grid of floats, a weight that's too large for a float is refused, and one that's too small for a float still counts in full.
 - A wave's factor keeps a float's precision however long the wave is, until it's too small for a float and rounds toward zero. Its amplitude ratio and phase error are right even then, and a phase error keeps a float's precision until it's too small for a float itself. A factor or an ideal that's too large for a float is refused, and a ratio that's too large is infinite.
 - A wave that's exactly reversed has a phase error of pi, and not -pi.

@@ -14,6 +14,7 @@ part src/edges
 part src/conditions
 part src/grid
 part src/sweep
+part src/overflow
 part src/matrix
 part src/wave
 part src/proofs/stencil
@@ -28,7 +29,7 @@ import ./src/polynomial { Monomial, Polynomial, sample, sum_in_turn, weighted_su
 import ./src/problem { check_dimensions }
 import ./src/interpolation
 import ./src/ratio { total }
-import ./src/scalar
+import ./src/scalar { ExactSum }
 import ./src/region { Region, Span }
 import ./src/taylor
 import ./src/trigonometry { Phasor }

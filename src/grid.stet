@@ -41,7 +41,9 @@ pub fn Stencil.apply<T: Scalar>(self, grid: Grid<T>, spacing: T) -> Grid<T> fail
       (grid.region.index_of(sampled) else panic("the stencil fits"), weight)
     })
 
-    Pass<T>.new(region, region, weights).sweep.run([], grid, edit output)
+    pass = Pass<T>.new(region, region, weights)
+    pass.sweep.run([], grid, edit output)
+    if pass.has_large_weight or has_large(grid.values) { pass.mend("0", [], grid, edit output) }
   }
 
   output
@@ -75,7 +77,7 @@ pub type Prepared<T: Scalar> {
   rings: List<Ring>,
   passes: List<Pass<T>>,
   // For each pass, what the walls add to every one of its points.
-  from_walls: List<T>,
+  from_walls: List<Constant<T>>,
 }
   claim @axes.size == @shape.size
   claim every pass in @passes { pass.sweep.is_in_order() }
@@ -122,6 +124,7 @@ fn Stencil.passes<T: Scalar>(
   zones = List.filled_by(@dimensions(), axis => @zones(axis, axes[axis]))
   @check_zones(zones, edge_order)
   choices = Region.of_shape(zones.map(along_axis => along_axis.size))
+  var distinct = Map<Fraction, Frozen<Fraction>>()
   List.filled_by(choices.count(), index => {
     choice = choices.point_at(index)
     chosen = List.filled_by(zones.size, axis => zones[axis][choice[axis]])
@@ -131,7 +134,12 @@ fn Stencil.passes<T: Scalar>(
     var placed = Placed {}
     point = part.first()
     for (offset, weight) in version.weights_at(h) { placed.add(weight, point, offset, axes, h) }
-    Pass<T>.new(part, whole, placed.taps(), placed.on_walls)
+    var pass = Pass<T>.new(part, whole, placed.taps(), placed.on_walls)
+
+    // The versions have most of their weights in common, and sharing them saves most of the memory.
+    pass.exact_weights =
+      pass.exact_weights.map(weight => distinct.get_or_insert(weight.value, copy weight))
+    pass
   })
 }
 
@@ -145,7 +153,14 @@ pub fn Prepared.apply(self, grid: Grid<T>) -> Grid<T> fails Problem {
   if grid.shape() != @shape { fail :shapes_differ(@shape, grid.shape()) }
 
   var output = Grid { region: grid.region, values: @constants() }
-  for pass in @passes { pass.sweep.run(@rings, grid, edit output) }
+  has_large_sample = has_large(grid.values)
+  for at, pass in @passes {
+    pass.sweep.run(@rings, grid, edit output)
+    if has_large_sample or pass.has_large_weight {
+      pass.mend(@from_walls[at].exact, @rings, grid, edit output)
+    }
+  }
+
   output
 }
 
@@ -304,6 +319,9 @@ fn Stencil.reach(self, axis: Int) -> (Int, Int) {
 // What a version comes to on one part of an output.
 type Pass<T: Scalar> {
   sweep: Sweep<T>,
+  // The taps' weights before they were rounded.
+  exact_weights: List<Frozen<Fraction>>,
+  has_large_weight: Bool,
   // The weight on each wall's number, which is the same at all of the part's points.
   on_walls: Map<Wall, Fraction>,
 }
@@ -325,14 +343,22 @@ fn Pass.new(
   )
 
   first = output.index_of(part.first()) else panic("the part is in the output")
-  Pass { sweep: Sweep { part, first, taps }, on_walls }
+  Pass {
+    exact_weights: weights.map(((_, weight)) => Frozen.of(weight)),
+    has_large_weight: taps.any(((_, weight)) => weight.is_large()),
+    sweep: Sweep { part, first, taps },
+    on_walls,
+  }
 }
 
+data Constant<T: Scalar> { exact: Fraction, rounded: T }
+
 // Each sum is rounded only once, so it counts in full even if a weight wouldn't fit in a float.
-fn from_walls<T: Scalar>(passes: [Pass<T>], numbers: Map<Wall, Fraction>) -> List<T> fails Problem {
+fn from_walls<T: Scalar>(passes: [Pass<T>], numbers: Map<Wall, Fraction>) -> List<Constant<T>>
+    fails Problem {
   passes.map(pass => {
     var sum = Fraction(0)
     for wall, weight in pass.on_walls { sum = sum.add(weight.mul(numbers[wall])) }
-    T.nearest(sum) else fail Problem.not_finite
+    Constant { rounded: T.nearest(sum) else fail Problem.not_finite, exact: sum }
   })
 }

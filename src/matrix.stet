@@ -54,7 +54,7 @@ pub fn Prepared.constants(self) -> List<T> {
   var constants = List.filled(@whole.count(), T.zero())
   for at, pass in @passes {
     if not pass.on_walls.is_empty() {
-      pass.sweep.part.fill(edit constants, @whole, @from_walls[at])
+      pass.sweep.part.fill(edit constants, @whole, @from_walls[at].rounded)
     }
   }
 

@@ -46,6 +46,12 @@ fn Ring.lap_size(self) -> Int { @size * @stride }
 
 fn Ring.lap_start(self, index: Int) -> Int { index - index.floor_mod(@lap_size()) }
 
+// Returns a whole lap if the tap with this index has come round at this point, and otherwise 0.
+fn Ring.overshoot(self, tap: Int, point: Int) -> Int {
+  steps = tap % @lap_size() / @stride + point % @lap_size() / @stride
+  if steps >= @size { @lap_size() } else { 0 }
+}
+
 // The part has to cover the whole of each ring. A wide stencil has too many combinations of
 // stretches to keep, so the taps for each are found as it's reached.
 fn Sweep.run(self, rings: [Ring], input: Grid<T>, edit output: Grid<T>) {

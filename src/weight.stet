@@ -30,6 +30,8 @@ pub fn Weight.as_one_number(self) -> T? {
   if product.exact() == exact and not exact.is_zero() { product } else { none }
 }
 
+pub fn Weight.is_large(self) -> Bool { @factor.is_large() }
+
 pub fn Weight.add_products(self, edit sums: [T], samples: [T]) {
   if @shrink is some(shrink) {
     add_scaled(edit sums, samples.map(sample => T.zero().plus_product(shrink, sample)), @factor)

@@ -16,6 +16,11 @@ test "large level samples have no curvature" {
   expect curvature().apply_with_edges(line(List.filled(4, sample)), spacing) == line([0.0; 4])
 }
 
+test "a wall's number counts exactly in a sum that overflows" {
+  bend = curvature().prepare([2], 1e-3, 1, [:sides(:value(1e302), :value(1e302))])
+  expect bend.apply(line([1e302, 1e302])).values == [0.0, 0.0]
+}
+
 test "a curvature is infinite only if it's too large for a float" {
   expect curvature().apply(line([1e308, 1.25e308, 1e308]), 1.0).values[0].is_near(-5e307, 1e293)
   expect curvature().apply(line([1e308, -1e308, 1e308]), 1.0).values == [F64.infinity()]
@@ -41,7 +46,7 @@ fn rough(shape: [Int], size: F64, seed: u64) -> Grid<F64> {
   var rng = random.new(seed)
   Grid.sampled(shape, _ => match rng.below(8) {
     0 => size * (2.0 * rng.float() - 1.0)
-    1 => 1e-310
+    1 => F64.from_bits(1)
     else => size
   })
 }
