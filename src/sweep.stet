@@ -67,9 +67,20 @@ fn Sweep.run_straight(self, input: Grid<T>, edit output: Grid<T>) {
   size = @part.row_size()
   input_rows = @part.rows_in(input.region)
   for row, output_row in @part.rows_in(output.region) {
-    for (index, weight) in @taps {
-      (to, from) = (@first + output_row, index + input_rows[row])
-      weight.add_products(edit output.values[to..to + size], input.values[from..from + size])
+    edit sums = output.values[@first + output_row..@first + output_row + size]
+    samples = input.values[input_rows[row]..]
+    for pair in @taps.chunks(2) {
+      (index, weight) = pair[0]
+      if pair is [_, (next_index, next)] {
+        weight.add_with(
+          next,
+          edit sums,
+          samples[index..index + size],
+          samples[next_index..next_index + size],
+        )
+      } else {
+        weight.add_products(edit sums, samples[index..index + size])
+      }
     }
   }
 }

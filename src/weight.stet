@@ -43,6 +43,25 @@ pub fn Weight.add_products(self, edit sums: [T], samples: [T]) {
   }
 }
 
+// Adds this weight's products and then the next one's. One trip through the sums is faster than
+// two.
+pub fn Weight.add_with(self, next: Weight<T>, edit sums: [T], samples: [T], next_samples: [T]) {
+  if @shrink is none and next.shrink is none and sums.size > 1 {
+    add_two_scaled(edit sums, samples, @factor, next_samples, next.factor)
+  } else {
+    @add_products(edit sums, samples)
+    next.add_products(edit sums, next_samples)
+  }
+}
+
+simd fn add_two_scaled<T: Scalar>(edit sums: [T], first: [T], a: T, second: [T], b: T) {
+  require sums.size == first.size and sums.size == second.size
+
+  for at in 0..sums.size {
+    sums[at] = sums[at].plus_product(a, first[at]).plus_product(b, second[at])
+  }
+}
+
 simd fn add_scaled<T: Scalar>(edit sums: [T], samples: [T], weight: T) {
   require sums.size == samples.size
 
