@@ -10,11 +10,12 @@ None.
 4. A stencil that I ask for approximates my derivative, from my offsets, at least as accurately as I wanted. I'm refused if no such stencil exists, and only then.
 5. An edge version never reads outside my grid and the samples that my conditions add, approximates the same derivative at least as accurately, and keeps every term that I asked it to keep. I'm refused only if no version could.
 6. The effect on a wave that I'm told is what applying the stencil does to that wave.
-7. A prepared stencil gives just what applying it with edges gives, however often I use it. After I change its values and slopes, it gives just what preparing afresh would.
+7. A prepared stencil gives just what applying it with edges gives, to the last bit, however often I use it. After I change its values and slopes, it gives just what preparing afresh would.
 8. A prepared stencil's matrix and list give just what applying it gives: exactly on fractions, and to rounding on floats. Only the list depends on my values and slopes.
 9. When every axis wraps, a composed stencil gives what its parts give in turn at every point, edges included.
 10. Each number that I'm shown in decimals is within half a unit of its exact value, in the last place that I asked for.
 11. Writing in decimals changes no stencil, and nothing about how it prints in fractions.
+12. Finite samples never give me NaN, and give an infinity only where the answer, to rounding, is too large for a float.
 
 ## Other rules
 - Each weight carries a power of the symbol h, so the sum of a slope and a curvature is reported as that sum, and not as a slope with a large error.
@@ -38,7 +39,7 @@ None.
 - Whatever `apply_with_edges` would refuse for a shape, a spacing and conditions is refused when a stencil is prepared for them. After that, applying refuses only a grid of another shape. A grid may start at any point, and keeps its coordinates.
 - `apply` keeps each point's coordinates, and gives a value wherever all the samples exist, even outside the grid for a shifted stencil. A grid that's too small gives an empty one.
 - The spacing has to be positive. Samples that are NaN or infinite spread as they do in any float arithmetic.
-- A point that reads only finite samples is never NaN. If its sum overflows on the way, it gets the exact answer rounded once, which is an infinity only if that's too large for a float. A point that reads a NaN or an infinity keeps its plain sum, so an infinity beside a product that overflows can give NaN.
+- A point that reads a NaN or an infinity keeps its plain sum, so an infinity beside a product that overflows can give NaN.
 - On a grid of floats, a weight that's too large for a float is refused, and one that's too small for a float still counts in full.
 - A wave's factor keeps a float's precision however long the wave is, until it's too small for a float and rounds toward zero. Its amplitude ratio and phase error are right even then, and a phase error keeps a float's precision until it's too small for a float itself. A factor or an ideal that's too large for a float is refused, and a ratio that's too large is infinite.
 - A wave that's exactly reversed has a phase error of pi, and not -pi.
