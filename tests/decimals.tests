@@ -94,6 +94,21 @@ test "an exact stencil's report may round to 0" {
   expect third.in_decimals(0) == "0"
 }
 
+test "a report keeps its leftover power of h, unless nothing else is left" {
+  faint = curvature().over_h(-3).scale("1/1000").analyze()
+  expect "{faint}" == "(1/1000 Dx^2 + (1/12000 Dx^4) h^2 + ...) h^3"
+  expect faint.in_decimals(1) == "(0.001 Dx^2 + (0.0001 Dx^4) h^2 + ...) h^3"
+
+  third = Stencil.line(0, ["1/3"]).over_h(-1).analyze()
+  expect "{third}" == "(1/3) h"
+  expect third.in_decimals(1) == "(0.3) h" and third.in_decimals(0) == "0"
+}
+
+test "a report of zero that was built by hand keeps its power of h only in fractions" {
+  report = Analysis { derivative: partial([1], "0"), h_power: 1, error: none }
+  expect "{report}" == "(0) h" and report.in_decimals(2) == "0"
+}
+
 test "a report that was built by hand with a zero error reads as it does in fractions" {
   error = ErrorTerm { order: 2, derivative: partial([3], "0") }
   report = Analysis { derivative: partial([1], "1"), h_power: 0, error }

@@ -15,6 +15,17 @@ test "a value goes to the list, and a mirror to both" {
   expect "{bend.constants()}" == "[20, 0, 12]"
 }
 
+test "a diagonal tap comes round a ring on its way to a wall" {
+  diagonal = Stencil.of([([1, -1], "1"), ([-1, 1], "10")])
+  prepared = diagonal.prepare([3, 2], 1.0, 1, [:wrap, :sides(:value(7.0), :slope(1.0))])
+  grid = Grid<F64>.new([3, 2], [1.0, 2.0, 3.0, 4.0, 5.0, 6.0])
+  expect "{prepared.apply(grid).values}" == "[67, 73, 27, 35, 47, 51]"
+  expect "{listed(prepared)}"
+    == "[(0, 5, 10), (1, 2, 1), (1, 4, 10), (2, 1, 10), (3, 0, 10), (3, 4, 1), "
+      + "(4, 3, 10), (5, 0, 1), (5, 2, 10)]"
+  expect "{prepared.constants()}" == "[7, 20, 7, 20, 7, 20]"
+}
+
 test "weights that cancel on a sample leave no entry" {
   rise = slope().prepare([2], 1.0, conditions: [:wrap])
   expect rise.matrix().is_empty() and "{rise.constants()}" == "[0, 0]"

@@ -21,6 +21,16 @@ test "a wall's number counts exactly in a sum that overflows" {
   expect bend.apply(line([1e302, 1e302])).values == [0.0, 0.0]
 }
 
+test "a sum that overflows is done again with the samples that come round each ring" {
+  subject = Stencil.of([([0, 0, 0], "-2"), ([1, 1, 1], "2"), ([-1, 1, 0], "1")])
+  grid = Grid<F64>.new([2, 3, 2], List.filled(11, 1e308) + [5e307])
+  var expected = List.filled(12, 1e308)
+  expected[2] = 0.0
+  expected[3] = 5e307
+  expected[11] = F64.infinity()
+  expect subject.apply_with_edges(grid, 1.0, 1, [:wrap, :wrap, :wrap]).values == expected
+}
+
 test "a curvature is infinite only if it's too large for a float" {
   expect curvature().apply(line([1e308, 1.25e308, 1e308]), 1.0).values[0].is_near(-5e307, 1e293)
   expect curvature().apply(line([1e308, -1e308, 1e308]), 1.0).values == [F64.infinity()]
