@@ -11,6 +11,7 @@ part src/analysis
 part src/series
 part src/design
 part src/edges
+part src/spacing
 part src/conditions
 part src/grid
 part src/sweep
