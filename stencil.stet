@@ -12,8 +12,12 @@ part src/series
 part src/design
 part src/edges
 part src/spacing
-part src/conditions
 part src/grid
+part src/apply
+part src/prepared
+part src/conditions
+part src/zones
+part src/plan
 part src/sweep
 part src/overflow
 part src/matrix

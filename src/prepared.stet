@@ -1,0 +1,118 @@
+// A stencil that has been prepared for the edges of a grid.
+
+part of stencil
+
+// A stencil and its one-sided versions, ready for any grid of one shape.
+pub type Prepared<T: Scalar> {
+  pub readonly shape: List<Int>,
+  whole: Region,
+  axes: List<Axis>,
+  rings: List<Ring>,
+  passes: List<Pass<T>>,
+  // For each pass, what the walls add to every one of its points.
+  from_walls: List<Constant<T>>,
+}
+  claim @axes.size == @shape.size
+  claim every pass in @passes { pass.sweep.is_in_order() }
+
+// Does all the work of `apply_with_edges` that doesn't depend on the samples, and refuses whatever
+// that would for this shape.
+pub fn Stencil.prepare<T: Scalar>(
+  self,
+  shape: [Int],
+  spacing: T,
+  edge_order: Accuracy = 1,
+  conditions: [Condition<T>]? = none,
+) -> Prepared<T> fails Problem {
+  claim if succeeds { result.shape == shape }
+  claim if succeeds and conditions is some(each_axis) {
+    each_axis.size == @dimensions() and every condition in each_axis { condition.is_finite() }
+  }
+
+  whole = Region.of_shape(shape)
+  check_dimensions(@dimensions(), shape.size)
+  h = exact_spacing(spacing)
+  all_free = List<Condition<T>>.filled(shape.size, :sides(:free, :free))
+  given = conditions else all_free
+  axes = axes_of(shape, given)
+  numbers = wall_numbers(given)
+  passes = @passes<T>(whole, axes, h, edge_order)
+  rings = @rings(axes)
+  Prepared { shape, whole, axes, rings, from_walls: from_walls(passes, numbers), passes }
+}
+
+fn Stencil.passes<T: Scalar>(
+  self,
+  whole: Region,
+  axes: [Axis],
+  h: Fraction,
+  edge_order: Accuracy,
+) -> List<Pass<T>> fails Problem {
+  claim if succeeds {
+    every pass in result { pass.sweep.is_in_order() }
+  }
+
+  if whole.is_empty() { return [] }
+
+  zones = List.filled_by(@dimensions(), axis => @zones(axis, axes[axis]))
+  @check_zones(zones, edge_order)
+  choices = Region.of_shape(zones.map(along_axis => along_axis.size))
+  var distinct = Map<Fraction, Frozen<Fraction>>()
+  List.filled_by(choices.count(), index => {
+    choice = choices.point_at(index)
+    chosen = List.filled_by(zones.size, axis => zones[axis][choice[axis]])
+    part = Region { spans: chosen.map(zone => zone.span) }
+    version = @one_sided(chosen.map(zone => zone.room), edge_order)
+
+    var placed = Placed {}
+    point = part.first()
+    for (offset, weight) in version.weights_at(h) { placed.add(weight, point, offset, axes, h) }
+    var pass = Pass<T>.new(part, whole, placed.taps(), placed.on_walls)
+
+    // The versions have most of their weights in common, and sharing them saves most of the memory.
+    pass.exact_weights =
+      pass.exact_weights.map(weight => distinct.get_or_insert(weight.value, copy weight))
+    pass
+  })
+}
+
+// Gives what `apply_with_edges` gives. The grid may start at any point, and keeps its coordinates.
+pub fn Prepared.apply(self, grid: Grid<T>) -> Grid<T> fails Problem {
+  claim fails == (grid.shape() != @shape)
+  claim if succeeds {
+    result.first() == grid.first() and result.shape() == grid.shape()
+  }
+
+  if grid.shape() != @shape { fail :shapes_differ(@shape, grid.shape()) }
+
+  var output = Grid { region: grid.region, values: @constants() }
+  has_large_sample = has_large(grid.values)
+  for at, pass in @passes {
+    pass.sweep.run(@rings, grid, edit output)
+    if has_large_sample or pass.has_large_weight {
+      pass.mend(@from_walls[at].exact, @rings, grid, edit output)
+    }
+  }
+
+  output
+}
+
+// Gives the walls new values and slopes, without deriving any version again. Each side has to keep
+// its kind of condition. A change that's refused changes nothing.
+pub fn Prepared.set_conditions(edit self, conditions: [Condition<T>]) fails Problem {
+  claim if fails { identical(self, old self) }
+  claim if succeeds {
+    conditions.size == @shape.size and every condition in conditions { condition.is_finite() }
+  }
+
+  // The matrix is made from what's left alone.
+  claim identical(self, Prepared { ..old self, from_walls: @from_walls })
+
+  axes = axes_of(@shape, conditions)
+  for axis, along in axes {
+    if along != @axes[axis] { fail :condition_differs(axis) }
+  }
+
+  prove axes == @axes
+  @from_walls = from_walls(@passes, wall_numbers(conditions))
+}
