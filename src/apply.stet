@@ -13,7 +13,7 @@ pub fn Stencil.apply<T: Scalar>(self, grid: Grid<T>, spacing: T) -> Grid<T> fail
   if not region.is_empty() {
     weights = @weights_at(h).map(((offset, weight)) => {
       sampled = polynomial.moved(region.first(), offset)
-      (grid.region.index_of(sampled) else panic("the stencil fits"), weight)
+      (grid.region.index_of(sampled) else panic("the stencil fits"), Frozen.of(weight))
     })
 
     pass = Pass<T>.new(region, region, weights)

@@ -127,6 +127,12 @@ fn Axis.source(self, point: Int, step: Int) -> Source {
 // indexes, and the walls' numbers.
 type Placed { on_samples: Map<Int, Fraction> = Map(), on_walls: Map<Wall, Fraction> = Map() }
 
+fn Stencil.placed_at(self, point: [Int], axes: [Axis], h: Fraction) -> Placed fails Problem {
+  var placed = Placed {}
+  for (offset, weight) in @weights_at(h) { placed.add(weight, point, offset, axes, h) }
+  placed
+}
+
 fn Placed.add(edit self, weight: Fraction, point: [Int], offset: [Int], axes: [Axis], h: Fraction) {
   // Each axis extends what the earlier ones left, so a sample is traced back from the last one.
   var index = 0, stride = 1

@@ -16,7 +16,7 @@ type Pass<T: Scalar> {
 fn Pass.new(
   part: Region,
   output: Region,
-  weights: [(Int, Fraction)],
+  weights: [(Int, Frozen<Fraction>)],
   take on_walls: Map<Wall, Fraction> = Map(),
 ) -> Pass<T> fails Problem {
   claim if succeeds {
@@ -25,12 +25,12 @@ fn Pass.new(
   }
 
   taps = weights.map(
-    ((index, weight)) => (index, Weight<T>.rounded(weight) else fail Problem.not_finite)
+    ((index, weight)) => (index, Weight<T>.rounded(weight.value) else fail Problem.not_finite)
   )
 
   first = output.index_of(part.first()) else panic("the part is in the output")
   Pass {
-    exact_weights: weights.map(((_, weight)) => Frozen.of(weight)),
+    exact_weights: weights.map(((_, weight)) => weight),
     has_large_weight: taps.any(((_, weight)) => weight.is_large()),
     sweep: Sweep { part, first, taps },
     on_walls,

@@ -41,6 +41,7 @@ pub fn Stencil.prepare<T: Scalar>(
   Prepared { shape, whole, axes, rings, from_walls: from_walls(passes, numbers), passes }
 }
 
+// Makes a pass for each part of the grid, from the version that suits its room.
 fn Stencil.passes<T: Scalar>(
   self,
   whole: Region,
@@ -54,26 +55,22 @@ fn Stencil.passes<T: Scalar>(
 
   if whole.is_empty() { return [] }
 
-  zones = List.filled_by(@dimensions(), axis => @zones(axis, axes[axis]))
-  @check_zones(zones, edge_order)
-  choices = Region.of_shape(zones.map(along_axis => along_axis.size))
-  var distinct = Map<Fraction, Frozen<Fraction>>()
-  List.filled_by(choices.count(), index => {
-    choice = choices.point_at(index)
-    chosen = List.filled_by(zones.size, axis => zones[axis][choice[axis]])
-    part = Region { spans: chosen.map(zone => zone.span) }
-    version = @one_sided(chosen.map(zone => zone.room), edge_order)
-
-    var placed = Placed {}
-    point = part.first()
-    for (offset, weight) in version.weights_at(h) { placed.add(weight, point, offset, axes, h) }
-    var pass = Pass<T>.new(part, whole, placed.taps(), placed.on_walls)
-
-    // The versions have most of their weights in common, and sharing them saves most of the memory.
-    pass.exact_weights =
-      pass.exact_weights.map(weight => distinct.get_or_insert(weight.value, copy weight))
-    pass
+  parts = @parts(axes, edge_order)
+  var pool = WeightPool {}
+  List.filled_by(parts.count(), index => {
+    (part, rooms) = parts.get(index)
+    placed = @one_sided(rooms, edge_order).placed_at(part.first(), axes, h)
+    Pass<T>.new(part, whole, pool.share(placed.taps()), placed.on_walls)
   })
+}
+
+// The versions have most of their weights in common, and sharing them saves most of the memory.
+type WeightPool { known: Map<Fraction, Frozen<Fraction>> = Map() }
+
+fn WeightPool.share(edit self, taps: [(Int, Fraction)]) -> List<(Int, Frozen<Fraction>)> {
+  claim result.size == taps.size and every at, tap in result { tap.0 == taps[at].0 }
+
+  taps.map(((index, weight)) => (index, @known.get_or_insert_by(weight, () => Frozen.of(weight))))
 }
 
 // Gives what `apply_with_edges` gives. The grid may start at any point, and keeps its coordinates.

@@ -5,6 +5,25 @@ part of stencil
 // A span of an axis that can share one pass, and the room at its first point.
 data Zone { span: Span, room: Room }
 
+// Each choice of one zone from every axis is a part.
+type Parts { zones: List<List<Zone>>, choices: Region }
+
+fn Stencil.parts(self, axes: [Axis], edge_order: Accuracy) -> Parts fails Problem {
+  zones = List.filled_by(@dimensions(), axis => @zones(axis, axes[axis]))
+  @check_zones(zones, edge_order)
+  Parts { choices: Region.of_shape(zones.map(along_axis => along_axis.size)), zones }
+}
+
+fn Parts.count(self) -> Int { @choices.count() }
+
+// Returns a part, and its room along each axis. The parts aren't listed ahead, since there may be
+// very many, and a grid that's too small is often refused at the first.
+fn Parts.get(self, index: Int) -> (Region, List<Room>) {
+  choice = @choices.point_at(index)
+  chosen = List.filled_by(@zones.size, axis => @zones[axis][choice[axis]])
+  (Region { spans: chosen.map(zone => zone.span) }, chosen.map(zone => zone.room))
+}
+
 // An axis that wraps has the same room everywhere, so it's one zone.
 fn Stencil.zones(self, axis: Int, along: Axis) -> List<Zone> {
   starts = if along.low is :wrap { [0].list() } else { @starts_between_edges(axis, along.size) }
