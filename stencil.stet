@@ -19,6 +19,7 @@ part src/conditions
 part src/zones
 part src/plan
 part src/sweep
+part src/ring
 part src/overflow
 part src/matrix
 part src/wave

@@ -19,7 +19,7 @@ pub type Side<T: Scalar> =
   | slope(T)
 
 // A side's kind of condition, without its number. The versions depend only on this.
-type Border = wrap | free | value | slope
+type Border = free | value | slope
 
 fn Side.border(self) -> Border {
   match self {
@@ -56,24 +56,48 @@ fn wall_numbers<T: Scalar>(conditions: [Condition<T>]) -> Map<Wall, Fraction> fa
 }
 
 // One axis of an enlarged grid. The grid's own points are 0 to size - 1.
-data Axis { size: Int, low: Border, high: Border }
+type Axis = ring(Ring) | segment(Segment)
 
-fn axes_of<T: Scalar>(shape: [Int], conditions: [Condition<T>]) -> List<Axis> fails Problem {
-  check_dimensions(shape.size, conditions.size)
-  List.filled_by(shape.size, axis => match conditions[axis] {
-    :wrap => Axis { size: shape[axis], low: :wrap, high: :wrap }
-    :sides(low, high) => Axis { size: shape[axis], low: low.border(), high: high.border() }
+// An axis that has two ends.
+data Segment { size: Int, low: Border, high: Border }
+
+fn Stencil.axes<T: Scalar>(self, whole: Region, conditions: [Condition<T>]) -> List<Axis>
+    fails Problem {
+  check_dimensions(whole.spans.size, conditions.size)
+  List.filled_by(conditions.size, axis => match conditions[axis] {
+    :wrap => Axis.ring(@ring(whole, axis))
+    :sides(low, high) =>
+      :segment(Segment { size: whole.spans[axis].size(), low: low.border(), high: high.border() })
   })
 }
 
+// Whether the axis was made for this kind of condition, whatever its numbers.
+fn Axis.suits<T: Scalar>(self, condition: Condition<T>) -> Bool {
+  match condition {
+    :wrap => self is :ring(_)
+    :sides(low, high) =>
+      self is :segment(segment) and segment.low == low.border() and segment.high == high.border()
+  }
+}
+
+fn Axis.size(self) -> Int {
+  match self {
+    :ring(ring) => ring.size
+    :segment(segment) => segment.size
+  }
+}
+
 fn Axis.room_at(self, point: Int) -> Room {
-  Room { before: @room_toward(@low, point), after: @room_toward(@high, @size - 1 - point) }
+  :segment(segment) = self else return Room {}
+  Room {
+    before: segment.room_toward(segment.low, point),
+    after: segment.room_toward(segment.high, segment.size - 1 - point),
+  }
 }
 
 // `inside` is how many of the grid's own points lie that way.
-fn Axis.room_toward(self, border: Border, inside: Size) -> Size? {
+fn Segment.room_toward(self, border: Border, inside: Size) -> Size {
   match border {
-    :wrap => none
     :free => inside
     :value => inside + 1
     :slope => inside + @size - 1
@@ -89,17 +113,20 @@ type Source =
 
 // Finds the sample that's a step away from a point. The step has to be in the point's room.
 fn Axis.source(self, point: Int, step: Int) -> Source {
-  spec n = @size
+  spec n = @size()
   spec i = point + step
 
-  require 0 <= point < @size
-  claim if @low is :wrap { result is :point(at) and at == i.floor_mod(n) }
-  claim if @low is not :wrap and 0 <= i < n { result is :point(at) and at == i }
-  claim if @low is :value and i < 0 { result is :value(:low) }
-  claim if @low is :slope and i < 0 { result is :mirror(at, :low) and at == -i }
-  claim if @low is not :wrap and i >= n {
-    (if @high is :value { result is :value(:high) })
-      and if @high is :slope { result is :mirror(at, :high) and (n - 1) - at == i - (n - 1) }
+  require 0 <= point < @size()
+  claim if self is :ring(_) { result is :point(at) and at == i.floor_mod(n) }
+  claim if self is :segment(_) and 0 <= i < n { result is :point(at) and at == i }
+  claim if self is :segment(Segment { low, .. }) and i < 0 {
+    (if low is :value { result is :value(:low) })
+      and if low is :slope { result is :mirror(at, :low) and at == -i }
+  }
+
+  claim if self is :segment(Segment { high, .. }) and i >= n {
+    (if high is :value { result is :value(:high) })
+      and if high is :slope { result is :mirror(at, :high) and (n - 1) - at == i - (n - 1) }
   }
 
   // A step that's in the room never reads outside the grid, or beyond a fixed value.
@@ -110,16 +137,20 @@ fn Axis.source(self, point: Int, step: Int) -> Source {
     }
   }
 
-  if @low is :wrap { return :point((point + step.floor_mod(@size)) % @size) }
+  match self {
+    :ring(ring) => :point((point + step.floor_mod(ring.size)) % ring.size)
+    :segment(segment) => segment.source(point + step)
+  }
+}
 
-  target = point + step
+fn Segment.source(self, target: Int) -> Source {
   if 0 <= target < @size { return :point(target) }
 
   (end, border, edge) = if target < 0 { (End.low, @low, 0) } else { (End.high, @high, @size - 1) }
   match border {
     :value => :value(end)
     :slope => :mirror(2 * edge - target, end)
-    :free | :wrap => panic("a version stays in its room")
+    :free => panic("a version stays in its room")
   }
 }
 
@@ -150,7 +181,7 @@ fn Placed.add(edit self, weight: Fraction, point: [Int], offset: [Int], axes: [A
       }
     }
 
-    stride *= along.size
+    stride *= along.size()
   }
 
   add_weight(edit @on_samples, index, weight)

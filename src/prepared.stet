@@ -34,10 +34,10 @@ pub fn Stencil.prepare<T: Scalar>(
   h = exact_spacing(spacing)
   all_free = List<Condition<T>>.filled(shape.size, :sides(:free, :free))
   given = conditions else all_free
-  axes = axes_of(shape, given)
+  axes = @axes(whole, given)
   numbers = wall_numbers(given)
   passes = @passes<T>(whole, axes, h, edge_order)
-  rings = @rings(axes)
+  rings = rings_of(axes)
   Prepared { shape, whole, axes, rings, from_walls: from_walls(passes, numbers), passes }
 }
 
@@ -105,11 +105,10 @@ pub fn Prepared.set_conditions(edit self, conditions: [Condition<T>]) fails Prob
   // The matrix is made from what's left alone.
   claim identical(self, Prepared { ..old self, from_walls: @from_walls })
 
-  axes = axes_of(@shape, conditions)
-  for axis, along in axes {
-    if along != @axes[axis] { fail :condition_differs(axis) }
+  check_dimensions(@shape.size, conditions.size)
+  for axis, along in @axes {
+    if not along.suits(conditions[axis]) { fail :condition_differs(axis) }
   }
 
-  prove axes == @axes
   @from_walls = from_walls(@passes, wall_numbers(conditions))
 }

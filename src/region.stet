@@ -63,6 +63,13 @@ pub fn Region.point_at(self, index: Int) -> List<Int> {
 
 pub fn Region.first(self) -> List<Int> { @spans.map(span => span.start) }
 
+// Returns what a step along the axis adds to an index. The region mustn't be empty.
+pub fn Region.stride(self, axis: Int) -> Int {
+  var stride = 1
+  for span in @spans[axis + 1..] { stride *= span.size() }
+  stride
+}
+
 // A row is a run of points along the last axis.
 pub fn Region.row_size(self) -> Int { @spans[@spans.size - 1].size() }
 

@@ -26,8 +26,8 @@ fn Parts.get(self, index: Int) -> (Region, List<Room>) {
 
 // An axis that wraps has the same room everywhere, so it's one zone.
 fn Stencil.zones(self, axis: Int, along: Axis) -> List<Zone> {
-  starts = if along.low is :wrap { [0].list() } else { @starts_between_edges(axis, along.size) }
-  spans_from(starts, along.size).map(span => Zone { span, room: along.room_at(span.start) })
+  starts = if along is :ring(_) { [0].list() } else { @starts_between_edges(axis, along.size()) }
+  spans_from(starts, along.size()).map(span => Zone { span, room: along.room_at(span.start) })
 }
 
 // Each span ends where the next one starts, and the last at `end`.
