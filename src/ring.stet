@@ -1,10 +1,20 @@
 // Axes that wrap.
+//
+// As a sweep moves along a ring, each tap moves with it until it reaches its seam. There it comes
+// round, from the end of its lap to the start. `Lap.seam` alone says where that is, so applying,
+// the matrix and the sums that overflow all read the same samples.
 
 part of stencil
 
-// An axis that wraps. A step along it adds `stride` to an index. No tap comes round to the first
-// sample in the middle of a stretch.
+// A step along the axis adds `stride` to an index. The stretches are the spans between the seams,
+// so within one, no tap comes round.
 data Ring { axis: Int, size: Int, stride: Int, stretches: List<Span> } where stride >= 1
+
+// A run of indexes that goes round a ring once, from `start` up to but not including `end`.
+data Lap { start: Int, end: Int }
+
+// A tap that starts at this index of the lap has come round once it has moved this far.
+fn Lap.seam(self, tap: Int) -> Int { @end - tap }
 
 fn Stencil.ring(self, whole: Region, axis: Int) -> Ring {
   size = whole.spans[axis].size()
@@ -12,8 +22,10 @@ fn Stencil.ring(self, whole: Region, axis: Int) -> Ring {
   // No tap moves along a ring of one point, and an empty grid's sizes may be too large to multiply.
   if size == 1 or whole.is_empty() { return Ring { axis, size, stride: 1, stretches: [] } }
 
-  seams = @terms().map(term => (size - term.offset[axis].floor_mod(size)) % size)
-  stretches = spans_from(Set.of([0] + seams).keys().sorted(), size)
+  // Taken alone, the axis is a single lap.
+  lap = Lap { start: 0, end: size }
+  seams = @terms().map(term => lap.seam(term.offset[axis].floor_mod(size)))
+  stretches = spans_from(Set.of([0] + seams).keys().filter(seam => seam < size).sorted(), size)
   Ring { axis, size, stride: whole.stride(axis), stretches }
 }
 
@@ -22,15 +34,30 @@ fn rings_of(axes: [Axis]) -> List<Ring> {
   axes.filter_map(along => if along is :ring(ring) and ring.size > 1 { ring } else { none })
 }
 
-// A lap is a run of indexes that goes round the ring once.
 fn Ring.lap_size(self) -> Int { @size * @stride }
 
-fn Ring.lap_start(self, index: Int) -> Int { index - index.floor_mod(@lap_size()) }
+fn Ring.lap_of(self, index: Int) -> Lap {
+  start = index - index.floor_mod(@lap_size())
+  Lap { start, end: start + @lap_size() }
+}
+
+// Groups taps that are in order by the lap that they read.
+fn Ring.laps<T: Scalar>(self, taps: [Tap<T>]) -> List<(Lap, [Tap<T>])> {
+  var laps = List<(Lap, [Tap<T>])>(), rest = taps
+  while rest.first() is some((first, _)) {
+    lap = @lap_of(first)
+    count = rest.find_where(tap => tap.0 >= lap.end) else rest.size
+    laps.push((lap, rest[..count]))
+    rest = rest[count..]
+  }
+
+  laps
+}
 
 // Returns a whole lap if the tap with this index has come round at this point, and otherwise 0.
 fn Ring.overshoot(self, tap: Int, point: Int) -> Int {
-  steps = tap % @lap_size() / @stride + point % @lap_size() / @stride
-  if steps >= @size { @lap_size() } else { 0 }
+  distance = point % @lap_size() - point % @stride
+  if distance >= @lap_of(tap).seam(tap) { @lap_size() } else { 0 }
 }
 
 // Moves each tap round its lap, and keeps them in order.
@@ -43,16 +70,16 @@ fn Ring.turned<T: Scalar>(self, taps: [Tap<T>], distance: Int) -> List<Tap<T>> {
   while rest.first() is some((first, _)) {
     invariant if are_rising(taps) { are_rising(turned) and are_rising(rest) }
     invariant if are_rising(taps) and turned.size > 0 and rest.size > 0 {
-      turned[turned.size - 1].0 < @lap_start(rest[0].0)
+      turned[turned.size - 1].0 < @lap_of(rest[0].0).start
     }
 
-    end = @lap_start(first) + @lap_size()
-    lap = rest[..rest.partition_point(tap => tap.0 < end)]
-    seam = lap.partition_point(tap => tap.0 + distance < end)
-    push_moved(edit turned, lap[seam..], distance - @lap_size())
-    push_moved(edit turned, lap[..seam], distance)
-    rest = rest[lap.size..]
-    prove if rest.size > 0 { end <= @lap_start(rest[0].0) }
+    lap = @lap_of(first)
+    in_lap = rest[..rest.partition_point(tap => tap.0 < lap.end)]
+    straight = in_lap.partition_point(tap => distance < lap.seam(tap.0))
+    push_moved(edit turned, in_lap[straight..], distance - @lap_size())
+    push_moved(edit turned, in_lap[..straight], distance)
+    rest = rest[in_lap.size..]
+    prove if rest.size > 0 { lap.end <= @lap_of(rest[0].0).start }
   }
 
   turned

@@ -54,22 +54,21 @@ fn Sweep.run_straight(self, input: Grid<T>, edit output: Grid<T>) {
 // piece that has come round reads the earlier samples, so it goes first.
 fn Sweep.run_round_rows(self, ring: Ring, input: Grid<T>, edit output: Grid<T>) {
   size = ring.size
-  laps = @taps.chunks_by(tap => ring.lap_start(tap.0))
-  starts = laps.map(lap => ring.lap_start(lap[0].0))
+  laps = ring.laps(@taps)
   for row in @part.rows_in(output.region) {
     edit sums = output.values[@first + row..@first + row + size]
-    for at, lap in laps {
-      samples = input.values[starts[at] + row..starts[at] + row + size]
-      for (index, weight) in lap {
-        step = index - starts[at]
-        if step > 0 {
-          weight.add_products(edit sums[size - step..], samples[..step])
+    for (lap, taps) in laps {
+      samples = input.values[lap.start + row..lap.start + row + size]
+      for (index, weight) in taps {
+        seam = lap.seam(index)
+        if seam < size {
+          weight.add_products(edit sums[seam..], samples[..size - seam])
         }
       }
 
-      for (index, weight) in lap {
-        step = index - starts[at]
-        weight.add_products(edit sums[..size - step], samples[step..])
+      for (index, weight) in taps {
+        seam = lap.seam(index)
+        weight.add_products(edit sums[..seam], samples[size - seam..])
       }
     }
   }
