@@ -9,19 +9,14 @@ pub fn Stencil.apply<T: Scalar>(self, grid: Grid<T>, spacing: T) -> Grid<T> fail
   h = exact_spacing(spacing)
 
   region = @interior(grid.region)
-  var output = Grid { region, values: List.filled(region.count(), T.zero()) }
-  if not region.is_empty() {
-    weights = @weights_at(h).map(((offset, weight)) => {
-      sampled = polynomial.moved(region.first(), offset)
-      (grid.region.index_of(sampled) else panic("the stencil fits"), Frozen.of(weight))
-    })
+  if region.is_empty() { return Grid { region, values: [] } }
 
-    pass = Pass<T>.new(region, region, weights)
-    pass.sweep.run([], grid, edit output)
-    if pass.has_large_weight or has_large(grid.values) { pass.mend("0", [], grid, edit output) }
-  }
+  weights = @weights_at(h).map(((offset, weight)) => {
+    sampled = polynomial.moved(region.first(), offset)
+    (grid.region.index_of(sampled) else panic("the stencil fits"), Frozen.of(weight))
+  })
 
-  output
+  Plan.without_edges(region, Pass<T>.new(region, region, weights)).run(grid, region)
 }
 
 // Applies the stencil at every point of the grid, using its one-sided versions near the edges. It

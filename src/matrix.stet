@@ -11,9 +11,9 @@ pub data Entry<T: Scalar> { row: Int, column: Int, weight: T }
 pub fn Prepared.matrix(self) -> List<Entry<T>> fails Problem {
   claim if succeeds { are_in_order(result) }
 
-  sweeps = @straight_sweeps()
-  var sweep_of_row = List.filled(@whole.count(), 0)
-  for at, sweep in sweeps { sweep.part.fill(edit sweep_of_row, @whole, at) }
+  sweeps = @plan.straight_sweeps()
+  var sweep_of_row = List.filled(@plan.whole.count(), 0)
+  for at, sweep in sweeps { sweep.part.fill(edit sweep_of_row, @plan.whole, at) }
 
   var entries = List<Entry<T>>()
   for row, at in sweep_of_row {
@@ -38,8 +38,10 @@ pub fn Prepared.matrix(self) -> List<Entry<T>> fails Problem {
 }
 
 // Cuts the passes along every ring, so that each tap stays at one distance from its point.
-fn Prepared.straight_sweeps(self) -> List<Sweep<T>> {
-  claim every sweep in result { sweep.is_in_order() }
+fn Plan.straight_sweeps(self) -> List<Sweep<T>> {
+  claim if every pass in @passes { pass.sweep.is_in_order() } {
+    every sweep in result { sweep.is_in_order() }
+  }
 
   var sweeps = @passes.map(pass => pass.sweep)
   for ring in @rings {
@@ -50,16 +52,7 @@ fn Prepared.straight_sweeps(self) -> List<Sweep<T>> {
 }
 
 // Returns b, which is what the walls add to each point.
-pub fn Prepared.constants(self) -> List<T> {
-  var constants = List.filled(@whole.count(), T.zero())
-  for at, pass in @passes {
-    if not pass.on_walls.is_empty() {
-      pass.sweep.part.fill(edit constants, @whole, @from_walls[at].rounded)
-    }
-  }
-
-  constants
-}
+pub fn Prepared.constants(self) -> List<T> { @plan.constants() }
 
 // Whether the entries are sorted by row and then by column, with no repeats.
 pub spec fn are_in_order<T: Scalar>(entries: [Entry<T>]) -> Bool {

@@ -2,6 +2,44 @@
 
 part of stencil
 
+type Plan<T: Scalar> {
+  // The output's points. The plan also suits grids of the same shapes that start elsewhere.
+  whole: Region,
+  passes: List<Pass<T>>,
+  rings: List<Ring> = [],
+  // For each pass, what the walls add to every one of its points.
+  from_walls: List<Constant<T>>,
+}
+
+fn Plan.without_edges(whole: Region, take pass: Pass<T>) -> Plan<T> {
+  Plan { whole, passes: [pass], from_walls: [Constant { exact: "0", rounded: T.zero() }] }
+}
+
+// Returns a grid of the region's points, which has to have the shape that was planned for.
+fn Plan.run(self, input: Grid<T>, take region: Region) -> Grid<T> {
+  var output = Grid { region, values: @constants() }
+  has_large_sample = has_large(input.values)
+  for at, pass in @passes {
+    pass.sweep.run(@rings, input, edit output)
+    if has_large_sample or pass.has_large_weight {
+      pass.mend(@from_walls[at].exact, @rings, input, edit output)
+    }
+  }
+
+  output
+}
+
+fn Plan.constants(self) -> List<T> {
+  var constants = List.filled(@whole.count(), T.zero())
+  for at, pass in @passes {
+    if not pass.on_walls.is_empty() {
+      pass.sweep.part.fill(edit constants, @whole, @from_walls[at].rounded)
+    }
+  }
+
+  constants
+}
+
 // What a version comes to on one part of an output.
 type Pass<T: Scalar> {
   sweep: Sweep<T>,

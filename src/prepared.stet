@@ -3,17 +3,9 @@
 part of stencil
 
 // A stencil and its one-sided versions, ready for any grid of one shape.
-pub type Prepared<T: Scalar> {
-  pub readonly shape: List<Int>,
-  whole: Region,
-  axes: List<Axis>,
-  rings: List<Ring>,
-  passes: List<Pass<T>>,
-  // For each pass, what the walls add to every one of its points.
-  from_walls: List<Constant<T>>,
-}
+pub type Prepared<T: Scalar> { pub readonly shape: List<Int>, axes: List<Axis>, plan: Plan<T> }
   claim @axes.size == @shape.size
-  claim every pass in @passes { pass.sweep.is_in_order() }
+  claim every pass in @plan.passes { pass.sweep.is_in_order() }
 
 // Does all the work of `apply_with_edges` that doesn't depend on the samples, and refuses whatever
 // that would for this shape.
@@ -37,8 +29,8 @@ pub fn Stencil.prepare<T: Scalar>(
   axes = @axes(whole, given)
   numbers = wall_numbers(given)
   passes = @passes<T>(whole, axes, h, edge_order)
-  rings = rings_of(axes)
-  Prepared { shape, whole, axes, rings, from_walls: from_walls(passes, numbers), passes }
+  plan = Plan { whole, rings: rings_of(axes), from_walls: from_walls(passes, numbers), passes }
+  Prepared { shape, axes, plan }
 }
 
 // Makes a pass for each part of the grid, from the version that suits its room.
@@ -81,17 +73,7 @@ pub fn Prepared.apply(self, grid: Grid<T>) -> Grid<T> fails Problem {
   }
 
   if grid.shape() != @shape { fail :shapes_differ(@shape, grid.shape()) }
-
-  var output = Grid { region: grid.region, values: @constants() }
-  has_large_sample = has_large(grid.values)
-  for at, pass in @passes {
-    pass.sweep.run(@rings, grid, edit output)
-    if has_large_sample or pass.has_large_weight {
-      pass.mend(@from_walls[at].exact, @rings, grid, edit output)
-    }
-  }
-
-  output
+  @plan.run(grid, grid.region)
 }
 
 // Gives the walls new values and slopes, without deriving any version again. Each side has to keep
@@ -103,12 +85,15 @@ pub fn Prepared.set_conditions(edit self, conditions: [Condition<T>]) fails Prob
   }
 
   // The matrix is made from what's left alone.
-  claim identical(self, Prepared { ..old self, from_walls: @from_walls })
+  claim identical(self, Prepared {
+    ..old self,
+    plan: Plan { ..old @plan, from_walls: @plan.from_walls },
+  })
 
   check_dimensions(@shape.size, conditions.size)
   for axis, along in @axes {
     if not along.suits(conditions[axis]) { fail :condition_differs(axis) }
   }
 
-  @from_walls = from_walls(@passes, wall_numbers(conditions))
+  @plan.from_walls = from_walls(@plan.passes, wall_numbers(conditions))
 }
