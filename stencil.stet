@@ -20,7 +20,6 @@ part src/zones
 part src/plan
 part src/sweep
 part src/ring
-part src/overflow
 part src/matrix
 part src/wave
 part src/proofs/stencil
@@ -35,7 +34,8 @@ import ./src/polynomial { Monomial, Polynomial, sample, sum_in_turn, weighted_su
 import ./src/problem { check_dimensions }
 import ./src/interpolation
 import ./src/ratio { total }
-import ./src/scalar { ExactSum }
+import ./src/overflow { ExactSum }
+import ./src/scalar
 import ./src/region { Region, Span }
 import ./src/taylor
 import ./src/trigonometry { Phasor }

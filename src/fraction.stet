@@ -46,10 +46,15 @@ pub fn Fraction.from_integers(numerator: Integer, denominator: Integer) -> Fract
 
 // Returns the float's exact value, so 0.1 isn't 1/10. An infinity or a NaN has none.
 pub fn Fraction.from_float(number: F64) -> Fraction? {
+  (digits, exponent) = try split_float(number)
+  numerator = Integer.from_int(digits).shl(max(exponent, 0))
+  Fraction.from_integers(numerator, integers.one.shl(max(-exponent, 0)))
+}
+
+// A finite float is exactly digits * 2^exponent, with at most 53 bits in the digits.
+pub fn split_float(number: F64) -> (Int, Int)? {
   (mantissa, exponent) = number.frexp()
-  digits = try Integer.from_float(mantissa * F64(1 << 53))
-  shift = exponent - 53
-  Fraction.from_integers(digits.shl(max(shift, 0)), integers.one.shl(max(-shift, 0)))
+  (try (mantissa * F64(1 << 53)).to_int(), exponent - 53)
 }
 
 // Reads a whole number, a ratio such as "-1/12" or a decimal such as "0.25".

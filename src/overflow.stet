@@ -1,41 +1,40 @@
-// Products of large numbers can overflow even if their sum wouldn't. So where a pass has had a
-// large sample or weight, each point that came out infinite or NaN is summed again exactly.
+// Sums of floats that overflow on the way.
+//
+// Products of large numbers can overflow even if their sum wouldn't. Testing each product would
+// slow every grid down, so `Plan.run` sums in floats, and only looks for trouble if a sample or a
+// weight is large. Then each point that came out infinite or NaN is summed again exactly.
 
-part of stencil
+import big { Integer }
+import ./fraction { Fraction, common_denominator, split_float }
 
-// Counting, unlike a search, is done a vector at a time.
-simd fn has_large<T: Scalar>(samples: [T]) -> Bool {
-  samples.count(sample => sample.is_large()) > 0
-}
+// A product of smaller numbers is less than half the last place of the largest float, so adding it
+// to any float can't overflow.
+pub fn is_large(number: F64) -> Bool { 1e145 < number.abs() <= F64.max_value() }
 
-// This needs the exact weights, since even a weight's rounding error may overflow.
-fn Pass.mend(self, from_walls: Fraction, rings: [Ring], input: Grid<T>, edit output: Grid<T>) {
-  suspects = @sweep.suspects(input, output)
-  if suspects.is_empty() { return }
+// A constant plus each weight times its sample, all over one denominator. It needs the exact
+// weights, since even a weight's rounding error may overflow.
+pub type ExactSum { constant: Integer, weights: List<Integer>, denominator: Integer }
 
-  sum = ExactSum.new(from_walls, @exact_weights.map(weight => weight.value))
-  for (point, shift) in suspects {
-    samples = @sweep.taps.map(((index, _)) => {
-      input.values[index + shift - rings.sum(ring => ring.overshoot(index, point))]
-    })
-
-    if T.rounded_once(sum, samples) is some(value) { output.values[point] = value }
+pub fn ExactSum.new(constant: Fraction, weights: [Fraction]) -> ExactSum {
+  denominator = common_denominator([constant] + weights)
+  ExactSum {
+    constant: constant.numerator_over(denominator),
+    weights: weights.map(weight => weight.numerator_over(denominator)),
+    denominator,
   }
 }
 
-// Returns the index of each point that may have overflowed, and how far its samples are from the
-// first point's.
-fn Sweep.suspects(self, input: Grid<T>, output: Grid<T>) -> List<(Int, Int)> {
-  var suspects = List<(Int, Int)>()
-  input_rows = @part.rows_in(input.region)
-  for row, output_row in @part.rows_in(output.region) {
-    for step in 0..@part.row_size() {
-      point = @first + output_row + step
-      if output.values[point].may_have_overflowed() {
-        suspects.push((point, input_rows[row] + step))
-      }
-    }
+// Counting 53 bits from its first, no float has more than this many after the point.
+const fraction_bits = 1126
+
+// Returns none if a sample isn't finite, and an infinity if the sum is too large for a float.
+pub fn ExactSum.rounded_once(self, samples: [F64]) -> F64? {
+  var total = @constant.shl(fraction_bits)
+  for at, sample in samples {
+    (digits, exponent) = try split_float(sample)
+    total = total.add(@weights[at].mul_int(digits).shl(exponent + fraction_bits))
   }
 
-  suspects
+  infinity = F64.infinity().copysign(F64(total.sign()))
+  total.divide_to_float(@denominator.shl(fraction_bits)) else infinity
 }

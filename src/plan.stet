@@ -16,7 +16,7 @@ fn Plan.without_edges(whole: Region, take pass: Pass<T>) -> Plan<T> {
 }
 
 // Returns a grid of the region's points, which has to have the shape that was planned for.
-fn Plan.run(self, input: Grid<T>, take region: Region) -> Grid<T> {
+inline fn Plan.run(self, input: Grid<T>, take region: Region) -> Grid<T> {
   var output = Grid { region, values: @constants() }
   has_large_sample = has_large(input.values)
   for at, pass in @passes {
@@ -27,6 +27,11 @@ fn Plan.run(self, input: Grid<T>, take region: Region) -> Grid<T> {
   }
 
   output
+}
+
+// Counting, unlike a search, is done a vector at a time.
+simd fn has_large<T: Scalar>(samples: [T]) -> Bool {
+  samples.count(sample => sample.is_large()) > 0
 }
 
 fn Plan.constants(self) -> List<T> {
@@ -69,9 +74,21 @@ fn Pass.new(
   first = output.index_of(part.first()) else panic("the part is in the output")
   Pass {
     exact_weights: weights.map(((_, weight)) => weight),
-    has_large_weight: taps.any(((_, weight)) => weight.is_large()),
+    has_large_weight: taps.any(((_, weight)) => weight.factor.is_large()),
     sweep: Sweep { part, first, taps },
     on_walls,
+  }
+}
+
+// Sums again, exactly, each of the part's points that may have overflowed.
+fn Pass.mend(self, from_walls: Fraction, rings: [Ring], input: Grid<T>, edit output: Grid<T>) {
+  suspects = @sweep.points_where(input, output, sum => sum.may_have_overflowed())
+  if suspects.is_empty() { return }
+
+  sum = ExactSum.new(from_walls, @exact_weights.map(weight => weight.value))
+  for (point, shift) in suspects {
+    samples = @sweep.samples_for(point, shift, rings, input)
+    if T.rounded_once(sum, samples) is some(value) { output.values[point] = value }
   }
 }
 

@@ -54,11 +54,8 @@ fn Ring.laps<T: Scalar>(self, taps: [Tap<T>]) -> List<(Lap, [Tap<T>])> {
   laps
 }
 
-// Returns a whole lap if the tap with this index has come round at this point, and otherwise 0.
-fn Ring.overshoot(self, tap: Int, point: Int) -> Int {
-  distance = point % @lap_size() - point % @stride
-  if distance >= @lap_of(tap).seam(tap) { @lap_size() } else { 0 }
-}
+// Returns how far the point with this index is from the start of the ring, in indexes.
+fn Ring.distance_to(self, point: Int) -> Int { point % @lap_size() - point % @stride }
 
 // Moves each tap round its lap, and keeps them in order.
 fn Ring.turned<T: Scalar>(self, taps: [Tap<T>], distance: Int) -> List<Tap<T>> {

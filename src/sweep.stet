@@ -84,6 +84,39 @@ fn Sweep.turned_to(self, stretch: Span, ring: Ring) -> Sweep<T> {
   Sweep { part, first: @first + distance, taps: ring.turned(@taps, distance) }
 }
 
+// Returns the index of each point whose sum is wanted, and its shift, which is how far its samples
+// would be from the first point's if no axis wrapped.
+fn Sweep.points_where(
+  self,
+  input: Grid<T>,
+  output: Grid<T>,
+  is_wanted: fn(T) -> Bool,
+) -> List<(Int, Int)> {
+  var points = List<(Int, Int)>()
+  input_rows = @part.rows_in(input.region)
+  for row, output_row in @part.rows_in(output.region) {
+    start = @first + output_row
+    for step, sum in output.values[start..start + @part.row_size()] {
+      if is_wanted(sum) { points.push((start + step, input_rows[row] + step)) }
+    }
+  }
+
+  points
+}
+
+// Returns the sample that each tap reads for one point.
+fn Sweep.samples_for(self, point: Int, shift: Int, rings: [Ring], input: Grid<T>) -> List<T> {
+  var indexes = @taps.map(tap => tap.0 + shift)
+  for ring in rings {
+    distance = ring.distance_to(point)
+    for at, (tap, _) in @taps {
+      if distance >= ring.lap_of(tap).seam(tap) { indexes[at] -= ring.lap_size() }
+    }
+  }
+
+  indexes.map(index => input.values[index])
+}
+
 // Whether each tap reads a later sample than the one before it.
 spec fn Sweep.is_in_order(self) -> Bool { are_rising(@taps) }
 

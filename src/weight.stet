@@ -9,7 +9,7 @@ const shrink_bits = 1022
 
 // A weight that's too small for a float still matters on large samples. So it's kept as two
 // factors, and the samples are multiplied by `shrink` first.
-pub type Weight<T: Scalar> { factor: T, shrink: T? }
+pub type Weight<T: Scalar> { pub readonly factor: T, shrink: T? }
 
 // Returns none if the weight is too large for the type.
 pub fn Weight.rounded(exact: Fraction) -> Weight<T>? {
@@ -29,8 +29,6 @@ pub fn Weight.as_one_number(self) -> T? {
   product = try T.nearest(exact)
   if product.exact() == exact and not exact.is_zero() { product } else { none }
 }
-
-pub fn Weight.is_large(self) -> Bool { @factor.is_large() }
 
 pub fn Weight.add_products(self, edit sums: [T], samples: [T]) {
   if @shrink is some(shrink) {
