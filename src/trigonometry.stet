@@ -37,6 +37,8 @@ pub fn sum(
   steps = terms.sum(term => term.offset.sum(step => i128(step).abs()))
   extra_bits = guard_bits + Integer.from_i128(steps).magnitude.bit_length()
 
+  // How much of the sum cancels isn't known until it's been done. So the bits are doubled until the
+  // total stands clear of the noise by as many as were asked for.
   var bits = 2 * significant_bits
   loop {
     var powers = Powers { angles, scale: bits + extra_bits }
@@ -74,13 +76,13 @@ fn dot(angles: [Fraction], offset: [Int]) -> Fraction {
 }
 
 // Remembers e^(i * angle), times 2^scale, for each list of steps that it has been asked for.
-type Powers { angles: [Fraction], scale: Size, known: Map<List<i128>, Fixed> = Map() }
+type Powers { angles: [Fraction], scale: Size, known: Map<List<i128>, FixedComplex> = Map() }
 
 // The weights are short beside the powers. So the terms are summed in blocks, each measured from
 // its own first offset. On a lattice the blocks then share their powers, and each needs only one
 // long product, which carries the total back to the block before it.
-fn Powers.weighted_sum(edit self, terms: [(List<Int>, Integer)]) -> Fixed {
-  var total = Fixed {}
+fn Powers.weighted_sum(edit self, terms: [(List<Int>, Integer)]) -> FixedComplex {
+  var total = FixedComplex {}
   blocks = terms.chunks(terms.size.isqrt()).list()
   for at, block in reverse blocks {
     start = block[0].0
@@ -93,13 +95,14 @@ fn Powers.weighted_sum(edit self, terms: [(List<Int>, Integer)]) -> Fixed {
   total
 }
 
-fn Powers.between(edit self, from: [Int], to: [Int]) -> Fixed {
+fn Powers.between(edit self, from: [Int], to: [Int]) -> FixedComplex {
   @after(List.filled_by(from.size, axis => i128(to[axis]) - from[axis]))
 }
 
 // allow(may-not-terminate): each call turns round, splits off an axis or halves a step.
-fn Powers.after(edit self, steps: [i128]) -> Fixed {
-  axis = steps.find_where(step => step != 0) else return Fixed { real: integers.one.shl(@scale) }
+fn Powers.after(edit self, steps: [i128]) -> FixedComplex {
+  axis = steps.find_where(step => step != 0)
+    else return FixedComplex { real: integers.one.shl(@scale) }
   if @known.get(steps) is some(power) { return power }
 
   is_alone = steps[axis + 1..].all(step => step == 0)
@@ -120,7 +123,7 @@ fn Powers.after(edit self, steps: [i128]) -> Fixed {
 }
 
 // Returns the cosine and the sine of the angle, times 2^bits, each to within 2.
-fn on_unit_circle(angle: Fraction, bits: Size) -> Fixed {
+fn on_unit_circle(angle: Fraction, bits: Size) -> FixedComplex {
   // The angle is halved until its series converges quickly. Each squaring that undoes that loses a
   // bit.
   halvings = max(0, angle.binary_exponent() + 2)
@@ -132,7 +135,7 @@ fn on_unit_circle(angle: Fraction, bits: Size) -> Fixed {
 
 // Sums the series of e^(i * above / below). The angle stays a ratio, which keeps each product
 // short.
-fn exp_i(above: Integer, below: Integer, scale: Size) -> Fixed {
+fn exp_i(above: Integer, below: Integer, scale: Size) -> FixedComplex {
   var real = integers.zero, imaginary = integers.zero
   var term = integers.one.shl(scale), degree = 0
   while not term.is_zero() {
@@ -142,38 +145,40 @@ fn exp_i(above: Integer, below: Integer, scale: Size) -> Fixed {
     if degree % 2 == 0 { term = term.neg() }  // Every second factor of i makes a -1.
   }
 
-  Fixed { real, imaginary }
+  FixedComplex { real, imaginary }
 }
 
-// A complex number, times 2^scale.
-data Fixed { real: Integer = integers.zero, imaginary: Integer = integers.zero }
+// A complex number in fixed point, which is its value times 2^scale.
+data FixedComplex { real: Integer = integers.zero, imaginary: Integer = integers.zero }
 
-fn Fixed.coordinate(self, component: Component) -> Integer {
+fn FixedComplex.coordinate(self, component: Component) -> Integer {
   match component {
     :real => @real
     :imaginary => @imaginary
   }
 }
 
-fn Fixed.conjugate(self) -> Fixed { Fixed { real: @real, imaginary: @imaginary.neg() } }
-
-fn Fixed.add(self, other: Fixed) -> Fixed {
-  Fixed { real: @real.add(other.real), imaginary: @imaginary.add(other.imaginary) }
+fn FixedComplex.conjugate(self) -> FixedComplex {
+  FixedComplex { real: @real, imaginary: @imaginary.neg() }
 }
 
-fn Fixed.times(self, factor: Integer) -> Fixed {
-  Fixed { real: @real.mul(factor), imaginary: @imaginary.mul(factor) }
+fn FixedComplex.add(self, other: FixedComplex) -> FixedComplex {
+  FixedComplex { real: @real.add(other.real), imaginary: @imaginary.add(other.imaginary) }
 }
 
-fn Fixed.mul(self, other: Fixed, scale: Size) -> Fixed {
-  Fixed {
+fn FixedComplex.times(self, factor: Integer) -> FixedComplex {
+  FixedComplex { real: @real.mul(factor), imaginary: @imaginary.mul(factor) }
+}
+
+fn FixedComplex.mul(self, other: FixedComplex, scale: Size) -> FixedComplex {
+  FixedComplex {
     real: @real.mul(other.real).sub(@imaginary.mul(other.imaginary)),
     imaginary: @real.mul(other.imaginary).add(@imaginary.mul(other.real)),
   }.shr(scale)
 }
 
-fn Fixed.shr(self, bits: Size) -> Fixed {
-  Fixed { real: @real.shr(bits), imaginary: @imaginary.shr(bits) }
+fn FixedComplex.shr(self, bits: Size) -> FixedComplex {
+  FixedComplex { real: @real.shr(bits), imaginary: @imaginary.shr(bits) }
 }
 
 fn quotient(number: Integer, divisor: Integer) -> Integer {
