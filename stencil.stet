@@ -299,14 +299,13 @@ pub fn Stencil.in_decimals(self, places: Int) -> Text fails Problem {
 }
 
 fn Stencil.formula(self, style: Style) -> Text {
-  var terms = @terms()
-  terms.retain(term => style.shows(term.weight))
-  notation.added(terms.chunks_by(term => term.over_h).map(layer => layer_text(layer, style)))
+  terms = @terms()
+  notation.added(terms.chunks_by(term => term.over_h).filter_map(layer => layer_text(layer, style)))
 }
 
-// A layer is the terms that have the same power of h.
-fn layer_text(layer: [Term], style: Style) -> Text {
-  sum = notation.sum(layer.map(term => (term.weight, "f{term.offset}")), style)
+// A layer is the terms that have the same power of h. It has no text if none of them is shown.
+fn layer_text(layer: [Term], style: Style) -> Text? {
+  sum = try notation.sum(layer, style, term => term.weight, term => "f{term.offset}")
   notation.times_h(sum, -i128(layer[0].over_h))
 }
 

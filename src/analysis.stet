@@ -16,14 +16,7 @@ pub fn Analysis.accuracy(self) -> Int? { @error?.order }
 
 // An analysis prints as the start of a series, such as "Dx^2 + (1/12 Dx^4) h^2 + ...".
 pub Analysis is Shown {
-  fn text(self) -> Text {
-    series = match @error {
-      some(error) => two_terms("{@derivative}", "{error.derivative}", error.order)
-      none => "{@derivative}"
-    }
-
-    notation.times_h(series, @h_power)
-  }
+  fn text(self) -> Text { @formula(:fractions) }
 }
 
 // Writes the analysis with its coefficients rounded as `Stencil.in_decimals` rounds weights. The
@@ -32,25 +25,28 @@ pub Analysis is Shown {
 pub fn Analysis.in_decimals(self, places: Int) -> Text fails Problem {
   claim succeeds == (0 <= places <= 100)
 
-  wanted = checked_places(places)
+  @formula(:decimals(checked_places(places)))
+}
+
+fn Analysis.formula(self, style: Style) -> Text {
   series = match @error {
-    some(error) => two_terms(
-      @derivative.kept_in_sight(wanted),
-      error.derivative.kept_in_sight(wanted),
-      error.order,
-    )
-    none => @derivative.formula(:decimals(wanted))
+    some(error) => {
+      error_term = notation.times_h(error.derivative.kept_in_sight(style), error.order)
+      "{@derivative.kept_in_sight(style)} + {error_term} + ..."
+    }
+    // An exact stencil has no accuracy to lose, so it may round away, along with its power of h.
+    none if style is :decimals(_) => @derivative.shown(style) else return "0"
+    none => @derivative.formula(style)
   }
 
-  if series == "0" { series } else { notation.times_h(series, @h_power) }
+  notation.times_h(series, @h_power)
 }
 
-fn two_terms(derivative: Str, error: Str, order: Int) -> Text {
-  "{derivative} + {notation.times_h(error, order)} + ..."
-}
-
-fn Derivative.kept_in_sight(self, places: Size) -> Text {
-  @formula(:decimals(places_to_show_any(@partials(), places)))
+fn Derivative.kept_in_sight(self, style: Style) -> Text {
+  @formula(match style {
+    :fractions => :fractions
+    :decimals(places) => :decimals(places_to_show_any(@partials(), places))
+  })
 }
 
 fn places_to_show_any(partials: [Partial], wanted: Size) -> Size {

@@ -47,9 +47,11 @@ pub fn places_to_show(amount: Fraction) -> Size {
   places
 }
 
-// Writes the rounded amount, as in "-0.25" or "100".
-pub fn numeral(amount: Fraction, places: Size) -> Text {
+// Writes the rounded amount, as in "-0.25" or "100", or returns none if it rounds to 0.
+pub fn numeral(amount: Fraction, places: Size) -> Text? {
   rounded = units(amount, places)
+  if rounded.is_zero() { return none }
+
   sign = if rounded.negative { "-" } else { "" }
   digits = rounded.magnitude.decimal().pad_start(places + 1, '0')
   point = digits.size - places

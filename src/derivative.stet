@@ -129,12 +129,15 @@ pub fn Derivative.in_decimals(self, places: Int) -> Text fails Problem {
   @formula(:decimals(checked_places(places)))
 }
 
-fn Derivative.formula(self, style: Style) -> Text {
-  var partials = @partials()
-  partials.retain(partial => style.shows(partial.coefficient))
+fn Derivative.formula(self, style: Style) -> Text { @shown(style) else "0" }
+
+// Returns none if no coefficient is shown in this style.
+fn Derivative.shown(self, style: Style) -> Text? {
   notation.sum(
-    partials.map(partial => (partial.coefficient, notation.partial(partial.orders))),
+    @partials(),
     style,
+    partial => partial.coefficient,
+    partial => notation.partial(partial.orders),
   )
 }
 

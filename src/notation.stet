@@ -6,24 +6,24 @@ import ./fraction { Fraction }
 // How numbers are written: exactly, or rounded to this many places.
 pub type Style = fractions | decimals(Size)
 
-// Whether the amount is written as anything but 0.
-pub fn Style.shows(self, amount: Fraction) -> Bool {
+// Returns none if the amount is 0 in this style.
+fn Style.numeral(self, amount: Fraction) -> Text? {
   match self {
-    :fractions => not amount.is_zero()
-    :decimals(places) => not decimals.units(amount, places).is_zero()
-  }
-}
-
-fn Style.numeral(self, amount: Fraction) -> Text {
-  match self {
-    :fractions => "{amount}"
+    :fractions => if amount.is_zero() { none } else { "{amount}" }
     :decimals(places) => decimals.numeral(amount, places)
   }
 }
 
-// Writes multiples of some symbols, as in "a - 1/2 b". An empty symbol stands for 1.
-pub fn sum(multiples: [(Fraction, Text)], style: Style) -> Text {
-  added(multiples.map(((coefficient, symbol)) => multiple(style.numeral(coefficient), symbol)))
+// Writes each item as an amount times a symbol, as in "a - 1/2 b". An empty symbol stands for 1. An
+// item whose amount is 0 in this style is left out, and the answer is none if they all are.
+pub fn sum<Item>(
+  items: [Item],
+  style: Style,
+  amount_of: fn(Item) -> Fraction,
+  symbol_of: fn(Item) -> Text,
+) -> Text? {
+  shown = items.filter_map(item => multiple(try style.numeral(amount_of(item)), symbol_of(item)))
+  if shown.is_empty() { none } else { added(shown) }
 }
 
 // Writes the sum of some formulas. One that begins with a minus needs no plus before it.
