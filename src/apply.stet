@@ -1,4 +1,24 @@
-// Applying a stencil to a grid.
+// Applying a stencil to a grid. This is how the files that do it fit together.
+//
+// First the exact stencil is turned into a plan, which doesn't depend on the samples
+// (prepared.stet):
+// - Each axis is a *ring* if it wraps, and otherwise a *segment*, whose ends may have walls
+//   (conditions.stet).
+// - An axis is cut into *zones*. Each point that's near an end is one, and all the other points
+//   make one more. A *part* is a box with one zone from every axis, so all of its points can use
+//   the same one-sided version of the stencil (zones.stet).
+// - That version's weights are placed on the grid's own samples and on the walls. A *tap* is one of
+//   those samples' indexes, with its rounded weight. A *sweep* is a part and its taps (sweep.stet).
+// - A *pass* is a sweep, with the exact weights that are needed if a wall's number changes or a sum
+//   overflows. A *plan* has a pass for each part (plan.stet).
+//
+// Running the plan starts each point at what the walls add. Then each sweep moves its taps over its
+// part, and its pass mends any sum that overflowed (overflow.stet). The matrix lists the same taps
+// for each point (matrix.stet). Without edges, a plan is just one pass over the interior.
+//
+// A ring is a single zone, so a sweep has to take its taps round it (ring.stet). A *lap* is a run
+// of indexes that goes round once. A tap's *seam* is where it comes round to the start of its lap,
+// and the seams cut the ring into *stretches*, along which every tap moves straight.
 
 part of stencil
 

@@ -2,6 +2,7 @@
 
 part of stencil
 
+// Its passes fill in every point of an output, each exactly once.
 type Plan<T: Scalar> {
   // The output's points. The plan also suits grids of the same shapes that start elsewhere.
   whole: Region,
@@ -15,7 +16,8 @@ fn Plan.without_edges(whole: Region, take pass: Pass<T>) -> Plan<T> {
   Plan { whole, passes: [pass], from_walls: [Constant { exact: "0", rounded: T.zero() }] }
 }
 
-// Returns a grid of the region's points, which has to have the shape that was planned for.
+// Returns a grid of the region's points, which has to have the shape that was planned for. On a
+// tiny grid even the call counts, so it's inlined.
 inline fn Plan.run(self, input: Grid<T>, take region: Region) -> Grid<T> {
   var output = Grid { region, values: @constants() }
   has_large_sample = has_large(input.values)
@@ -34,6 +36,7 @@ simd fn has_large<T: Scalar>(samples: [T]) -> Bool {
   samples.count(sample => sample.is_large()) > 0
 }
 
+// Returns what the walls add to each point.
 fn Plan.constants(self) -> List<T> {
   var constants = List.filled(@whole.count(), T.zero())
   for at, pass in @passes {
@@ -92,6 +95,7 @@ fn Pass.mend(self, from_walls: Fraction, rings: [Ring], input: Grid<T>, edit out
   }
 }
 
+// What the walls add to a point. The exact sum is kept in case the point has to be mended.
 data Constant<T: Scalar> { exact: Fraction, rounded: T }
 
 // Each sum is rounded only once, so it counts in full even if a weight wouldn't fit in a float.
