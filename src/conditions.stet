@@ -130,7 +130,7 @@ fn Axis.source(self, point: Int, step: Int) -> Source {
   }
 
   // A step that's in the room never reads outside the grid, or beyond a fixed value.
-  claim if @room_at(point).has(step) {
+  claim if @room_at(point) returns room and room.has(step) {
     match result {
       :point(at) | :mirror(at, _) => 0 <= at < n
       :value(_) => i == -1 or i == n

@@ -36,8 +36,10 @@ fn rings_of(axes: [Axis]) -> List<Ring> {
 
 fn Ring.lap_size(self) -> Int { @size * @stride }
 
+fn Ring.lap_start(self, index: Int) -> Int { index - index.floor_mod(@lap_size()) }
+
 fn Ring.lap_of(self, index: Int) -> Lap {
-  start = index - index.floor_mod(@lap_size())
+  start = @lap_start(index)
   Lap { start, end: start + @lap_size() }
 }
 
@@ -67,7 +69,7 @@ fn Ring.turned<T: Scalar>(self, taps: [Tap<T>], distance: Int) -> List<Tap<T>> {
   while rest.first() is some((first, _)) {
     invariant if are_rising(taps) { are_rising(turned) and are_rising(rest) }
     invariant if are_rising(taps) and turned.size > 0 and rest.size > 0 {
-      turned[turned.size - 1].0 < @lap_of(rest[0].0).start
+      turned[turned.size - 1].0 < @lap_start(rest[0].0)
     }
 
     lap = @lap_of(first)
@@ -76,7 +78,7 @@ fn Ring.turned<T: Scalar>(self, taps: [Tap<T>], distance: Int) -> List<Tap<T>> {
     push_moved(edit turned, in_lap[straight..], distance - @lap_size())
     push_moved(edit turned, in_lap[..straight], distance)
     rest = rest[in_lap.size..]
-    prove if rest.size > 0 { lap.end <= @lap_of(rest[0].0).start }
+    prove if rest.size > 0 { lap.end <= @lap_start(rest[0].0) }
   }
 
   turned
