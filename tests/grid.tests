@@ -1,9 +1,9 @@
-import stencil { Fraction, Grid, Room, Shortfall, Stencil, box }
+import stencil { Fraction, Grid, Shortfall, Stencil, box }
 import ./helpers {
   Axis, Drawn, EdgeOrder, Near, Piece, Point, backward, curvature, cut, exact, extent, forward,
-  laplacian, lax_wendroff, most_dimensions, noise, rounded, shape_for, shortfall_of, slope,
-  smoother,
+  laplacian, lax_wendroff, most_dimensions, noise, rounded, shape_for, slope, smoother,
 }
+import ./enlarged_model { expect_own_versions }
 import ./model
 
 type Side = Int where 0 <= it <= 12
@@ -191,8 +191,6 @@ test "with edges, each point gets the version for its own room" (
   expect_own_versions(drawn.stencil(2), grid, each(1, order))
 }
 
-// A stencil that's wide on every axis would need thousands of versions, so this one is a single
-// piece, which is differenced along up to four axes and is off center along only one.
 test "so does each point in any number of dimensions" (
   piece: Piece,
   off_center: Axis,
@@ -200,42 +198,13 @@ test "so does each point in any number of dimensions" (
   seed: u64,
 ) {
   dimensions = each(1..=most_dimensions)
-  var offset: Point = [0; most_dimensions]
-  offset[off_center] = piece.offset[off_center]
-  subject = Drawn { pieces: [Piece { ..piece, offset }, none, none] }.stencil(dimensions)
+  subject = piece.off_center_along(off_center, dimensions)
   grid = noise(shape_for(subject, [3, 2, 2, 3]), seed)
   expect_own_versions(
     subject,
     Stencil.identity(dimensions).shift(cut(start, dimensions)).apply(grid, "1"),
-    edge_order: 1,
+    order: 1,
   )
-}
-
-fn expect_own_versions(subject: Stencil, grid: Grid<Fraction>, edge_order: Int) {
-  first = grid.first()
-  last = List.filled_by(first.size, axis => first[axis] + grid.shape()[axis] - 1)
-  points = box(first, last)
-  applied = subject.apply_with_edges(grid, "2/3", edge_order) catch :too_few_points(shortfall) {
-    refusals =
-      points.filter_map(point => shortfall_of(subject, rooms_at(point, first, last), edge_order))
-    is_higher = edge_order > (subject.analyze().accuracy() else edge_order)
-    expect shortfall
-      == if is_higher { refusals.min_by(refusal => refusal.best else 0) } else { refusals.first() }
-    return
-  }
-
-  expect applied.first() == grid.first() and applied.shape() == grid.shape()
-  for point in points {
-    version = subject.one_sided(rooms_at(point, first, last), edge_order)
-    expect applied.get(point) == model.value_at(version.terms(), grid, point)
-  }
-}
-
-fn rooms_at(point: [Int], first: [Int], last: [Int]) -> List<Room> {
-  List.filled_by(point.size, axis => Room {
-    before: point[axis] - first[axis],
-    after: last[axis] - point[axis],
-  })
 }
 
 test "with edges, each of five axes gets versions for its own reach" {

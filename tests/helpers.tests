@@ -47,6 +47,14 @@ pub fn Drawn.stencil(self, dimensions: Int) -> Stencil {
   sum
 }
 
+// A stencil that's wide on every axis would need thousands of versions. This one is a single piece,
+// which is differenced along up to four axes and is off center along only one.
+pub fn Piece.off_center_along(self, axis: Axis, dimensions: Int) -> Stencil {
+  var offset: Point = [0; most_dimensions]
+  offset[axis] = @offset[axis]
+  Drawn { pieces: [Piece { ..self, offset }, none, none] }.stencil(dimensions)
+}
+
 pub type DrawnSide = free | value(Near) | slope(Near)
 
 // Describes a condition, for either kind of number. It wraps one time in four.

@@ -1,6 +1,6 @@
 import stencil { Entry, Fraction, Grid, Prepared, Scalar, Stencil }
 import ./helpers {
-  Axis, Drawn, DrawnCondition, EdgeOrder, Near, Piece, Point, conditions_of, curvature, exact,
+  Axis, Drawn, DrawnCondition, EdgeOrder, Near, Piece, conditions_of, curvature, exact,
   exact_condition, float_noise, laplacian, most_dimensions, noise, rounded, slope,
 }
 
@@ -121,9 +121,7 @@ test "so they do in any number of dimensions" (
   seed: u64,
 ) {
   dimensions = each(3..=most_dimensions)
-  var offset: Point = [0; most_dimensions]
-  offset[off_center] = piece.offset[off_center]
-  subject = Drawn { pieces: [Piece { ..piece, offset }, none, none] }.stencil(dimensions)
+  subject = piece.off_center_along(off_center, dimensions)
   grid = noise(List.filled_by(dimensions, axis => sizes[axis] + 1), seed)
   prepared = subject.prepare(
     grid.shape(),

@@ -1,7 +1,7 @@
 import math { pi }
 import stencil { Complex, Derivative, Fraction, Grid, Stencil, box }
 import ./helpers {
-  Drawn, Near, Point, cut, backward, curvature, extent, forward, laplacian, most_dimensions,
+  Drawn, Near, Point, backward, curvature, cut, extent, forward, laplacian, most_dimensions,
   shape_for, slope, smoother,
 }
 import ./model
