@@ -2,6 +2,7 @@
 
 import math { pi }
 import stencil { Derivative, Grid, Stencil, box }
+import /tests/common { eighth_order_laplacian }
 
 // Each takes a second or so. The rest is for a slow machine.
 const limit = 30s
@@ -44,8 +45,7 @@ fn shortest_wave() -> Bool {
 }
 
 fn overflowing_grid() -> Bool {
-  bend = Stencil.approximating(Derivative.partial([2]), box([-4], [4]), accuracy: 8)
-  laplacian = bend.along(0, 3).add(bend.along(1, 3)).add(bend.along(2, 3))
+  laplacian = eighth_order_laplacian(3)
   level = Grid.sampled([50, 50, 50], _ => 1e303)
   laplacian.apply_with_edges(level, 1e-3, 1, [:wrap, :sides(:free, :slope(0.0)), :wrap]).values
     .all(value => value == 0.0)

@@ -1,12 +1,12 @@
 // Prepares an eighth-order Laplacian for a grid of 50^3, and applies it 100 times.
 
-import stencil { Derivative, Grid, Stencil, box }
+import stencil { Grid }
+import /tests/common { eighth_order_laplacian }
 
 const steps = 100
 
 fn main() {
-  bend = Stencil.approximating(Derivative.partial([2]), box([-4], [4]), accuracy: 8)
-  laplacian = bend.along(0, 3).add(bend.along(1, 3)).add(bend.along(2, 3))
+  laplacian = eighth_order_laplacian(3)
   bowl = Grid.sampled([50, 50, 50], at => F64(at.sum(step => step * step)))
 
   start = Clock.monotonic()

@@ -1,13 +1,13 @@
 // Prepares an eighth-order Laplacian for a grid of 50^3 with each kind of condition, applies it 100
 // times, and checks the answer against the matrix.
 
-import stencil { Condition, Derivative, Grid, Stencil, box }
+import stencil { Condition, Grid, Stencil }
+import /tests/common { eighth_order_laplacian, float_sums }
 
 const steps = 100
 
 fn main() {
-  bend = Stencil.approximating(Derivative.partial([2]), box([-4], [4]), accuracy: 8)
-  laplacian = bend.along(0, 3).add(bend.along(1, 3)).add(bend.along(2, 3))
+  laplacian = eighth_order_laplacian(3)
 
   free: Condition<F64> = :sides(:free, :free)
   values: Condition<F64> = :sides(:value(0.1), :value(0.7))
@@ -45,8 +45,7 @@ fn time_steps(laplacian: Stencil, name: Str, conditions: [Condition<F64>]) -> Du
   listing = Clock.monotonic() - stepped
   Console.print("{name}: {steps} steps in {stepped - start}, {entries.size} entries in {listing}")
 
-  var sums = prepared.constants()
-  for entry in entries { sums[entry.row] += entry.weight * bowl.values[entry.column] }
+  sums = float_sums(entries, bowl.values, prepared.constants())
   if sums != applied.values { panic("the matrix doesn't give what applying gives") }
 
   stepped - start

@@ -1,7 +1,8 @@
 // Prepares and applies stencils of thousands of terms on grids that wrap.
 
 import math { pi }
-import stencil { Condition, Derivative, Fraction, Grid, Stencil, box }
+import stencil { Condition, Fraction, Grid, Stencil }
+import /tests/common { central }
 
 // Each call takes a few seconds at most. The rest is for a slow machine.
 const limit = 30s
@@ -27,7 +28,7 @@ fn fifty_heat_steps(second_axis: Condition<F64>) {
 }
 
 fn runge_kutta_step(last_axis: Condition<F64>) {
-  slope = Stencil.approximating(Derivative.partial([1]), box([-4], [4]), accuracy: 8).over_h(-1)
+  slope = central(1, 4).over_h(-1)
   change = slope.along(0, 3).add(slope.along(1, 3)).add(slope.along(2, 3)).scale("-1/4")
   var step = Stencil.identity(3)
   for k in [4, 3, 2, 1] {

@@ -1,5 +1,6 @@
 import math { pi }
-import stencil { Condition, Derivative, Fraction, Grid, Shortfall, Side, Stencil, box }
+import stencil { Condition, Fraction, Grid, Shortfall, Side, Stencil }
+import ./common { central }
 import ./helpers {
   Drawn, EdgeOrder, curvature, laplacian, lax_wendroff, most_dimensions, moved_to, noise, smoother,
 }
@@ -39,7 +40,7 @@ test "a fixed value is a sample one step outside the grid, wherever the grid sta
 }
 
 test "a wide stencil keeps its accuracy beside a fixed value, or is refused" {
-  wide = Stencil.approximating(Derivative.partial([2]), box([-2], [2]), accuracy: 4)
+  wide = central(2, 2)
   walls: Condition<Fraction> = :sides(:value("0"), :value("3125"))
   expect turned(wide, ["1", "32", "243", "1024"], walls) == "[20, 160, 540, 1280]"
   expect wide.prepare([3], Fraction(1), conditions: [walls]) fails :too_few_points(shortfall)

@@ -1,9 +1,6 @@
-import stencil { Analysis, Derivative, ErrorTerm, Fraction, Problem, Room, Stencil, box }
+import stencil { Analysis, Derivative, ErrorTerm, Fraction, Problem, Room, Stencil }
+import ./common { central }
 import ./helpers { backward, curvature, forward, lax_wendroff, slope }
-
-fn central(order: Int, reach: Int) -> Stencil {
-  Stencil.approximating(Derivative.partial([order]), box([-reach], [reach]), accuracy: 2 * reach)
-}
 
 fn partial(orders: [Int], coefficient: Fraction) -> Derivative {
   Derivative.partial(orders).scale(coefficient)

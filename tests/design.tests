@@ -1,5 +1,6 @@
 import random
 import stencil { Derivative, Fraction, Partial, Shortfall, Stencil, box }
+import ./common { central, eighth_order_laplacian }
 import ./helpers {
   Axis, Drawn, Few, Near, Point, curvature, cut, laplacian, most_dimensions, slope,
 }
@@ -27,15 +28,9 @@ test "a square of offsets gives the textbook stencils" {
 
 fn nine_to_the_fourth() -> List<List<Int>> { box([-4, -4, -4, -4], [4, 4, 4, 4]) }
 
-fn eighth_order(order: Int, axis: Int) -> Stencil {
-  Stencil.approximating(Derivative.partial([order]), box([-4], [4]), 8).along(axis, 4)
-}
-
 test "the Laplacian on a box in four dimensions is the sum of the bends" {
-  var bends = Stencil.zero(4)
-  for axis in 0..4 { bends = bends.add(eighth_order(2, axis)) }
   found = Stencil.approximating(Derivative.laplacian(4), nine_to_the_fourth(), 8)
-  expect found == bends and found.terms().size == 33
+  expect found == eighth_order_laplacian(4) and found.terms().size == 33
   expect found.terms().any(term => term.offset == [0, 0, 0, 0] and term.weight == "-205/18")
   expect Stencil.approximating(Derivative.laplacian(4), nine_to_the_fourth(), 9) fails problem
     and problem == :too_few_points(Shortfall { wanted: 9, best: 8 })
@@ -44,7 +39,8 @@ test "the Laplacian on a box in four dimensions is the sum of the bends" {
 test "a mixed derivative on that box, listed backward, is two slopes composed" {
   found =
     Stencil.approximating(Derivative.partial([1, 1, 0, 0]), nine_to_the_fourth().reversed(), 8)
-  expect found == eighth_order(1, 0).compose(eighth_order(1, 1)) and found.terms().size == 64
+  expect found == central(1, 4).along(0, 4).compose(central(1, 4).along(1, 4))
+  expect found.terms().size == 64
 }
 
 test "a sum can be possible where its parts aren't" {

@@ -1,4 +1,5 @@
-import stencil { Derivative, Room, Shortfall, Stencil, box }
+import stencil { Room, Shortfall, Stencil, box }
+import ./common { central }
 import ./helpers { Drawn, EdgeOrder, Near, curvature, laplacian, most_dimensions, slope }
 import ./model
 
@@ -9,8 +10,7 @@ test "central differences become the textbook one-sided ones" {
   expect "{slope().one_sided([Room { after: 0 }])}" == "(1/2 f[-2] - 2 f[-1] + 3/2 f[0]) / h"
   expect "{curvature().one_sided([first_point])}" == "(2 f[0] - 5 f[1] + 4 f[2] - f[3]) / h^2"
 
-  fourth_order = Stencil.approximating(Derivative.partial([1]), box([-2], [2]), 4)
-  expect fourth_order.one_sided([Room { before: 1 }])
+  expect central(1, 2).one_sided([Room { before: 1 }])
     == Stencil.line(-1, ["-1/4", "-5/6", "3/2", "-1/2", "1/12"]).over_h(1)
 }
 

@@ -1,4 +1,5 @@
 import stencil { Entry, Fraction, Grid, Prepared, Scalar, Stencil }
+import ./common { exact_sums, float_sums }
 import ./helpers {
   Axis, Drawn, DrawnCondition, EdgeOrder, Near, Piece, conditions_of, curvature, exact,
   exact_condition, float_noise, laplacian, most_dimensions, noise, rounded, slope,
@@ -143,13 +144,7 @@ fn expect_same_as_applying(
   places = entries.map(entry => (entry.row, entry.column))
   expect places.is_sorted() and Set.of(places).size == places.size
   expect entries.all(entry => not entry.weight.is_zero())
-
-  var sums = prepared.constants()
-  for Entry { row, column, weight } in entries {
-    sums[row] = sums[row].add(weight.mul(grid.values[column]))
-  }
-
-  expect sums == prepared.apply(grid).values
+  expect exact_sums(entries, grid.values, prepared.constants()) == prepared.apply(grid).values
 }
 
 test "on floats, they're the exact ones rounded once, and give what applying gives" (
@@ -170,7 +165,5 @@ test "on floats, they're the exact ones rounded once, and give what applying giv
   expect floats.constants() == fractions.constants().map(rounded)
 
   // The sums are made in the same order, so they even round alike.
-  var sums = floats.constants()
-  for Entry { row, column, weight } in floats.matrix() { sums[row] += weight * grid.values[column] }
-  expect sums == floats.apply(grid).values
+  expect float_sums(floats.matrix(), grid.values, floats.constants()) == floats.apply(grid).values
 }

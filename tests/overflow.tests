@@ -2,6 +2,7 @@
 
 import random
 import stencil { Fraction, Grid, Stencil }
+import ./common { float_sums }
 import ./helpers {
   Drawn, DrawnCondition, conditions_of, curvature, exact, exact_condition, shape_for,
 }
@@ -117,9 +118,9 @@ test "so they do with edges, beside samples that spread as they do in floats" (
     bounds[entry.row] = bounds[entry.row].add(entry.weight.abs().mul(exact(scale.sample)))
   }
 
-  var plain = floats.constants(), is_spoiled = List.filled(samples.size, false)
+  plain = float_sums(floats.matrix(), samples, floats.constants())
+  var is_spoiled = List.filled(samples.size, false)
   for entry in floats.matrix() {
-    plain[entry.row] += entry.weight * samples[entry.column]
     if not samples[entry.column].is_finite() { is_spoiled[entry.row] = true }
   }
 

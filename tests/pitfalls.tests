@@ -1,11 +1,11 @@
 // Right answers that may surprise a user. README.md warns of each one.
 
-import stencil { Complex, Condition, Derivative, Fraction, Grid, Side, Stencil, box }
+import stencil { Complex, Condition, Fraction, Grid, Side, Stencil }
+import ./common { central }
 import ./helpers { curvature, exact, lax_wendroff }
 
 test "a time step needs an edge order even beside a fixed value" {
-  bend = Stencil.approximating(Derivative.partial([2]), box([-2], [2]), accuracy: 4)
-  step = Stencil.identity(1).add(bend.over_h(-2).scale("1/10"))
+  step = Stencil.identity(1).add(central(2, 2).over_h(-2).scale("1/10"))
   squares = Grid<Fraction>.new([5], ["1", "4", "9", "16", "25"])
   walls: Condition<Fraction> = :sides(:value("0"), :value("36"))
   expect "{step.apply_with_edges(squares, "1", conditions: [walls]).values}"
@@ -52,7 +52,7 @@ test "on stretched cells, a fixed slope has to be stretched too" {
 }
 
 test "on floats, a very wide stencil magnifies the samples' rounding at a free edge" {
-  wide = Stencil.approximating(Derivative.partial([1]), box([-30], [30]), accuracy: 60)
+  wide = central(1, 30)
   slopes = wide.apply_with_edges(Grid.sampled([61], at => (0.01 * F64(at[0])).sin()), 0.01)
   expect (slopes.values[0] - 1.0).abs() > 1.0
   expect slopes.values[30].is_near(F64(0.3).cos(), 1e-12)

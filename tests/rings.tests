@@ -2,6 +2,7 @@
 
 import random
 import stencil { Condition, Fraction, Grid, Stencil }
+import ./common { float_sums }
 import ./helpers { Axis, float_noise, most_dimensions }
 
 // Returns up to 100 weights that are scattered far along each axis that wraps. They stay within a
@@ -86,7 +87,6 @@ test "it rounds just as its matrix does" (
   grid = float_noise(List.filled_by(dimensions, axis => Int(sizes[axis])), seed)
   prepared = scattered(conditions, seed).over_h(1).prepare(grid.shape(), 0.7, 1, conditions)
 
-  var sums = prepared.constants()
-  for entry in prepared.matrix() { sums[entry.row] += entry.weight * grid.values[entry.column] }
+  sums = float_sums(prepared.matrix(), grid.values, prepared.constants())
   expect sums == prepared.apply(grid).values
 }

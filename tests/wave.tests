@@ -1,5 +1,6 @@
 import math { pi }
-import stencil { Complex, Derivative, Fraction, Grid, Stencil, box }
+import stencil { Complex, Fraction, Grid, Stencil }
+import ./common { central }
 import ./helpers {
   Drawn, Near, Point, backward, curvature, cut, extent, forward, laplacian, most_dimensions,
   shape_for, slope, smoother,
@@ -134,11 +135,6 @@ test "they're right on the longest waves" {
   expect is_close(effect.amplitude_ratio(), 1.0) and is_close(effect.phase_error(), k)
 }
 
-// Returns the most accurate stencil for a derivative on the offsets from -reach to reach.
-fn centered(order: Int, reach: Int) -> Stencil {
-  Stencil.approximating(Derivative.partial([order]), box([-reach], [reach]), accuracy: 1)
-}
-
 test "the phase error of a sum of derivatives falls as the grid is refined" {
   (spacing, expected) = each(
     (1e-3, 6.34920454545e-28),
@@ -147,7 +143,7 @@ test "the phase error of a sum of derivatives falls as the grid is refined" {
     (1e-8, 6.34920634921e-68),
   )
 
-  effect = centered(1, 4).add(centered(2, 4)).effect_on_wave([1.0], spacing)
+  effect = central(1, 4).add(central(2, 4)).effect_on_wave([1.0], spacing)
   expect effect.phase_error() is some(error) and error.is_near(expected, 1e-12 * expected)
 }
 
@@ -166,7 +162,7 @@ test "a phase error is what the stencil's series says, however small it is" (
   var subject = Stencil.zero(2)
   for Summand { thirds, order, reach, is_along_y } in summands {
     subject =
-      subject.add(centered(order, reach).along(Int(is_along_y), 2).scale(Fraction(thirds, 3)))
+      subject.add(central(order, reach).along(Int(is_along_y), 2).scale(Fraction(thirds, 3)))
   }
 
   k = quarters.map(count => Fraction(Int(count), 4))
@@ -252,7 +248,7 @@ test "a wave that's nearly reversed is on the right side of half a turn" {
   h = Fraction.from_float(spacing) else panic("it's finite")
 
   // At this spacing, the term in h along y is -2 times the derivative along x.
-  both = centered(1, 4).add(centered(2, 4))
+  both = central(1, 4).add(central(2, 4))
   weight = Fraction(-2).div(h) else panic("it isn't 0")
   subject = both.along(0, 2).add(both.along(1, 2).over_h(-1).scale(weight))
 
