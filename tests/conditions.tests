@@ -139,12 +139,13 @@ test "conditions for the wrong number of axes are refused, even on an empty grid
   expect curvature().prepare([3], 1.0, conditions: [walls, walls]) fails :dimensions_differ(1, 2)
 }
 
-type Points = Int where 1 <= it <= 4
+// A ring's size, in quarters of the longest that's tried.
+type Quarters = Int where 1 <= it <= 4
 
 test "when every axis wraps, a composed stencil gives what its parts give in turn" (
   first: Drawn,
   second: Drawn,
-  sizes: [Points; most_dimensions],
+  quarters: [Quarters; most_dimensions],
   order: EdgeOrder,
   seed: u64,
 ) {
@@ -152,7 +153,7 @@ test "when every axis wraps, a composed stencil gives what its parts give in tur
   (outer, inner) = (first.stencil(dimensions), second.stencil(dimensions))
 
   // A ring is long enough to have a middle only where there are few axes.
-  grid = noise(List.filled_by(dimensions, axis => sizes[axis] * 4 / dimensions), seed)
+  grid = noise(List.filled_by(dimensions, axis => quarters[axis] * 4 / dimensions), seed)
   rings = List<Condition<Fraction>>.filled(dimensions, :wrap)
   halfway = inner.apply_with_edges(grid, "2/3", order, rings)
   expect outer.compose(inner).apply_with_edges(grid, "2/3", order, rings)

@@ -200,11 +200,11 @@ test "so is a request on about the offsets of a stencil that would do" (
   expect_as_modeled(known.analyze().derivative, offsets, extra + 1)
 }
 
-type Side = Int where 1 <= it <= 9
+type LineSize = Int where 1 <= it <= 9
 type Gap = Int where 1 <= it <= 3
 
 // The points of a box along one axis. They needn't be next to each other.
-data Line { first: Near, size: Side, gap: Gap }
+data Line { first: Near, size: LineSize, gap: Gap }
 
 fn Line.steps(self) -> List<Int> {
   List.filled_by(@size, at => @first + (at - @size / 2) * @gap)

@@ -57,14 +57,14 @@ test "the most distant sample is brought in" {
   expect distant.one_sided([first_point]) == Stencil.identity(1)
 }
 
-type Side = Int where 0 <= it <= 4
+type StepsToEdge = Int where 0 <= it <= 4
 
 test "a side with no edge is the same as one whose edge is far away" (
   drawn: Drawn,
   power: Near,
   order: EdgeOrder,
-  before: [Side?; most_dimensions],
-  after: [Side?; most_dimensions],
+  before: [StepsToEdge?; most_dimensions],
+  after: [StepsToEdge?; most_dimensions],
 ) {
   dimensions = each(1..=most_dimensions)
   subject = drawn.stencil(dimensions).over_h(power)
@@ -81,8 +81,8 @@ test "a side with no edge is the same as one whose edge is far away" (
 
 test "an edge version stays inside and keeps the series, or else none could" (
   drawn: Drawn,
-  before: [Side; most_dimensions],
-  after: [Side; most_dimensions],
+  before: [StepsToEdge; most_dimensions],
+  after: [StepsToEdge; most_dimensions],
 ) {
   dimensions = each(1..=most_dimensions)
   subject = drawn.stencil(dimensions)

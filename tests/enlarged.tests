@@ -2,12 +2,10 @@
 
 import stencil { Condition, Fraction, Stencil, box }
 import ./helpers {
-  Axis, Drawn, DrawnCondition, EdgeOrder, Piece, conditions_of, float_noise, most_dimensions, noise,
+  Axis, Drawn, DrawnCondition, EdgeOrder, FewPoints, Piece, Points, conditions_of, float_noise,
+  most_dimensions, noise,
 }
 import ./enlarged_model { expect_own_versions }
-
-type Points = Int where 1 <= it <= 7
-type FewPoints = Int where 1 <= it <= 3
 
 test "each point gets the version for its room in the enlarged grid" (
   drawn: Drawn,

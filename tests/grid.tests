@@ -6,7 +6,7 @@ import ./helpers {
 import ./enlarged_model { expect_own_versions }
 import ./model
 
-type Side = Int where 0 <= it <= 12
+type Length = Int where 0 <= it <= 12
 
 // A roomy grid would be slow in many dimensions, so there a stencil fits only a few times.
 type Fits = Int where 1 <= it <= 3
@@ -84,8 +84,8 @@ test "floats give what fractions give, to rounding, at any scale" (
 
 test "applying gives the plain sum, wherever its samples exist" (
   drawn: Drawn,
-  width: Side,
-  height: Side,
+  width: Length,
+  height: Length,
   seed: u64,
 ) {
   subject = drawn.stencil(2)
@@ -130,7 +130,7 @@ test "so it does in four dimensions" {
 test "applying a composed stencil equals applying its parts in turn" (
   first: Drawn,
   second: Drawn,
-  width: Side,
+  width: Length,
   seed: u64,
 ) {
   expect_same_in_turn(first.stencil(2), second.stencil(2), noise([14 - width, 14], seed))
@@ -184,7 +184,7 @@ test "a refused edge order names the best that the whole grid can keep" {
 test "with edges, each point gets the version for its own room" (
   drawn: Drawn,
   order: EdgeOrder,
-  width: Side,
+  width: Length,
   seed: u64,
 ) {
   grid = Stencil.identity(2).shift([3, -1]).apply(noise([width, 7], seed), "1")

@@ -17,6 +17,11 @@ pub type EdgeOrder = Int where 1 <= it <= 5
 pub type Near = Int where -2 <= it <= 2
 pub type Few = Int where 0 <= it <= 2
 
+// How many points a grid has along an axis.
+pub type Points = Int where 1 <= it <= 7
+pub type PointsOrNone = Int where 0 <= it <= 7
+pub type FewPoints = Int where 1 <= it <= 3
+
 // A generated test runs each of its inputs in every number of dimensions up to this one.
 pub const most_dimensions = 4
 

@@ -1,8 +1,8 @@
 import stencil { Entry, Fraction, Grid, Prepared, Scalar, Stencil }
 import ./common { exact_sums, float_sums }
 import ./helpers {
-  Axis, Drawn, DrawnCondition, EdgeOrder, Near, Piece, conditions_of, curvature, exact,
-  exact_condition, float_noise, laplacian, most_dimensions, noise, rounded, slope,
+  Axis, Drawn, DrawnCondition, EdgeOrder, FewPoints, Near, Piece, Points, conditions_of, curvature,
+  exact, exact_condition, float_noise, laplacian, most_dimensions, noise, rounded, slope,
 }
 
 fn listed<T: Scalar>(prepared: Prepared<T>) -> List<(Int, Int, T)> {
@@ -82,9 +82,6 @@ test "the smallest weights that a float holds in full are kept" {
   expect listed(divided.over_h(1).prepare([1], F64(2.0).powi(537))) == [(0, 0, F64.from_bits(1))]
   expect divided.over_h(2).prepare([1], 1e308).matrix() fails :weight_too_small
 }
-
-type Points = Int where 1 <= it <= 7
-type FewPoints = Int where 1 <= it <= 3
 
 test "the matrix and its list give what applying gives, and only the list changes" (
   drawn: Drawn,

@@ -4,7 +4,7 @@ import random
 import stencil { Fraction, Grid, Stencil }
 import ./common { float_sums }
 import ./helpers {
-  Drawn, DrawnCondition, conditions_of, curvature, exact, exact_condition, shape_for,
+  Drawn, DrawnCondition, Points, conditions_of, curvature, exact, exact_condition, shape_for,
 }
 
 fn line(values: [F64]) -> Grid<F64> { Grid.new([values.size], values) }
@@ -90,8 +90,6 @@ test "finite samples give the exact answer to rounding, or an infinity if it's t
     expect_to_rounding(found, expected[at], size)
   }
 }
-
-type Points = Int where 1 <= it <= 6
 
 test "so they do with edges, beside samples that spread as they do in floats" (
   drawn: Drawn,

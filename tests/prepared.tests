@@ -1,6 +1,7 @@
 import stencil { Fraction, Grid, Shortfall, Stencil }
 import ./helpers {
-  Drawn, EdgeOrder, Point, curvature, cut, laplacian, lax_wendroff, moved_to, noise, slope,
+  Drawn, EdgeOrder, Point, PointsOrNone, curvature, cut, laplacian, lax_wendroff, moved_to, noise,
+  slope,
 }
 
 test "a prepared step can be taken again on its own answer" {
@@ -76,18 +77,16 @@ test "a grid keeps its coordinates, however far it is from the origin" {
   expect rise.first() == [start] and "{rise.values}" == "[0, 2, 4, 6, 8]"
 }
 
-type Side = Int where 0 <= it <= 7
-
 test "each use gives what applying with edges gives, to the last bit" (
   drawn: Drawn,
   order: EdgeOrder,
-  sides: [Side; 2],
+  sizes: [PointsOrNone; 2],
   start: Point,
   seed: u64,
 ) {
   dimensions = each(1, 2)
   subject = drawn.stencil(dimensions)
-  shape = List.filled_by(dimensions, axis => Int(sides[axis]))
+  shape = List.filled_by(dimensions, axis => Int(sizes[axis]))
   samples = noise(shape, seed).values.map(value => value.to_float() else panic("it's small"))
   var grid = moved_to(cut(start, dimensions), Grid.new(shape, samples))
 

@@ -39,11 +39,12 @@ test "a wide stencil is prepared at once, however many long axes wrap" (
   expect scattered(conditions, seed).prepare(shape, 1.0, 1, conditions) succeeds
 }
 
-type Points = Int where 2 <= it <= 6
+// Any axis may be the mirrored one, and a mirror needs two points.
+type MirrorSize = Int where 2 <= it <= 6
 
 test "it gives what wrapping the grid by hand gives" (
   mirrored: Axis?,
-  sizes: [Points; most_dimensions],
+  sizes: [MirrorSize; most_dimensions],
   seed: u64,
 ) {
   dimensions = each(1..=most_dimensions)
@@ -79,7 +80,7 @@ test "it gives what wrapping the grid by hand gives" (
 
 test "it rounds just as its matrix does" (
   mirrored: Axis?,
-  sizes: [Points; most_dimensions],
+  sizes: [MirrorSize; most_dimensions],
   seed: u64,
 ) {
   dimensions = each(1..=most_dimensions)

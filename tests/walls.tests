@@ -2,7 +2,8 @@
 
 import stencil { Condition, Fraction, Grid, Side }
 import ./helpers {
-  Drawn, DrawnCondition, EdgeOrder, Near, conditions_of, curvature, float_noise, laplacian,
+  Drawn, DrawnCondition, EdgeOrder, Near, PointsOrNone, conditions_of, curvature, float_noise,
+  laplacian,
 }
 
 fn cubes() -> Grid<F64> { Grid<F64>.new([3], [1.0, 8.0, 27.0]) }
@@ -38,13 +39,11 @@ test "without conditions, every side is free, even on an empty grid" {
     and "{problem}" == "axis 1 was prepared with another kind of condition"
 }
 
-type Points = Int where 0 <= it <= 7
-
 test "after any changes, it gives what preparing afresh gives, to the last bit" (
   drawn: Drawn,
   conditions: [DrawnCondition; 2],
   changes: [Near; 3],
-  sizes: [Points; 2],
+  sizes: [PointsOrNone; 2],
   order: EdgeOrder,
   seed: u64,
 ) {
