@@ -41,7 +41,7 @@ test "a sum is right to the bits that are asked for, however many others cancel"
   expect is_within(found, expected, expected.abs().mul(half_to_the(bits)))
 }
 
-test "so it is when its offsets are as far apart as they can be" {
+test "a sum is right to the bits that are asked for, however far apart its offsets are" {
   (least, most) = (Int.min_value(), Int.max_value())
   angles = [half_to_the(62).mul("9/7"), half_to_the(63).mul("-2/3")]
   offsets: List<List<Int>> = [

@@ -39,7 +39,7 @@ test "a fixed value is a sample one step outside the grid, wherever the grid sta
   expect bend.first() == [7] and "{bend.values}" == "[6, 12, 18]"
 }
 
-test "a wide stencil keeps its accuracy beside a fixed value, or is refused" {
+test "a wide curvature keeps its accuracy beside a fixed value, or is refused" {
   wide = central(2, 2)
   walls: Condition<Fraction> = :sides(:value("0"), :value("3125"))
   expect turned(wide, ["1", "32", "243", "1024"], walls) == "[20, 160, 540, 1280]"

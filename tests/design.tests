@@ -36,7 +36,7 @@ test "the Laplacian on a box in four dimensions is the sum of the bends" {
     and problem == :too_few_points(Shortfall { wanted: 9, best: 8 })
 }
 
-test "a mixed derivative on that box, listed backward, is two slopes composed" {
+test "a mixed derivative on a box that's listed backward is two slopes composed" {
   found =
     Stencil.approximating(Derivative.partial([1, 1, 0, 0]), nine_to_the_fourth().reversed(), 8)
   expect found == central(1, 4).along(0, 4).compose(central(1, 4).along(1, 4))
@@ -105,7 +105,7 @@ test "an empty box is listed at once, however long its other axes are" {
   expect box([0, 0], [1 << 40, -1]).is_empty()
 }
 
-test "so is any box that's empty along any axis" (
+test "a box that's empty along any axis is listed at once" (
   low: [Int; most_dimensions],
   high: [Int; most_dimensions],
 ) {
@@ -148,7 +148,7 @@ test "a request is refused exactly when no weights could meet it" (
   )
 }
 
-test "so is a request on each subset of a small square" {
+test "each subset of a small square is refused just when no weights could meet the request" {
   square = box([-1, -1], [1, 1])
   (x, y, accuracy) = each((1, 0, 2), (1, 1, 1), (0, 2, 2))
   for mask in 0..1 << square.size {
@@ -171,7 +171,7 @@ fn sum_of(summands: [Summand], dimensions: Int) -> Derivative {
   sum
 }
 
-test "so is a request for a sum, in any number of dimensions" (
+test "a request for a sum is refused just when no weights could meet it, in any dimensions" (
   summands: [Summand; 3],
   drawn: [Point],
   extra: Few,
@@ -184,7 +184,7 @@ test "so is a request for a sum, in any number of dimensions" (
 
 // In many dimensions, random offsets are nearly always too few. These are always enough for some
 // accuracy, unless one is left out.
-test "so is a request on about the offsets of a stencil that would do" (
+test "a request on nearly a known stencil's offsets is answered or refused as modeled" (
   drawn: Drawn,
   added: [Point?; 3],
   left_out: u8?,
@@ -220,7 +220,7 @@ fn shuffled_box(lines: [List<Int>], seed: u64) -> List<List<Int>> {
   offsets
 }
 
-test "so is a request on a small box, whole or with a point missing" (
+test "a request on a small box, whole or less a point, is answered or refused as modeled" (
   summands: [Summand; 3],
   lines: [Line; most_dimensions],
   extra: Few,

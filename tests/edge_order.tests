@@ -86,7 +86,7 @@ test "a version stays inside and keeps the order, or else no weights could" (
 }
 
 // Drawn stencils seldom have samples that cancel on both sides of a room.
-test "so it does for every small line of weights" {
+test "every small line of weights keeps its order inside a room, or else no weights could" {
   weights = List.filled_by(5, _ => Fraction(each(-1, 0, 1)))
   line = Stencil.line(-2, weights).add(Stencil.identity(1).shift([3]))
   for before in 0..=2 {

@@ -24,7 +24,7 @@ test "each point gets the version for its room in the enlarged grid" (
   )
 }
 
-test "so does each point in any number of dimensions" (
+test "in many dimensions, each point gets the version for its room in the enlarged grid" (
   piece: Piece,
   off_center: Axis,
   conditions: [DrawnCondition; most_dimensions],

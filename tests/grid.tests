@@ -29,7 +29,7 @@ test "the last axis varies fastest" {
   expect Grid.sampled([2, 2, 3], at => F64(100 * at[0] + 10 * at[1] + at[2])) == grid
 }
 
-test "floats work too" {
+test "a bowl of floats has the same Laplacian everywhere" {
   bowl = Grid.sampled([4, 40], point => F64(point[0] * point[0] + 2 * point[1] * point[1]) / 16.0)
   expect laplacian().apply(bowl, 0.25).values == List.filled(2 * 38, 6.0)
 }
@@ -92,7 +92,7 @@ test "applying gives the plain sum, wherever its samples exist" (
   if not subject.is_zero() { expect_plain_sums(subject, noise([width, height], seed)) }
 }
 
-test "so it does in any number of dimensions, and only there" (
+test "in any number of dimensions, applying gives the plain sum just where its samples exist" (
   drawn: Drawn,
   fits: [Fits; most_dimensions],
   seed: u64,
@@ -117,7 +117,7 @@ fn expect_plain_sums(subject: Stencil, grid: Grid<Fraction>) {
   expect applied.values.size == found
 }
 
-test "so it does in four dimensions" {
+test "applying a lopsided stencil in four dimensions gives the plain sum" {
   subject = Stencil.of([([1, 0, -1, 0], "2"), ([0, -2, 0, 1], "-1/3"), ([0, 0, 1, -1], "5")])
   grid = noise([3, 4, 5, 6], 1)
   applied = subject.apply(grid, "2/3")
@@ -136,7 +136,11 @@ test "applying a composed stencil equals applying its parts in turn" (
   expect_same_in_turn(first.stencil(2), second.stencil(2), noise([14 - width, 14], seed))
 }
 
-test "so does applying one in any number of dimensions" (first: Drawn, second: Drawn, seed: u64) {
+test "in any number of dimensions, applying a composed stencil equals applying its parts" (
+  first: Drawn,
+  second: Drawn,
+  seed: u64,
+) {
   dimensions = each(1..=most_dimensions)
   (outer, inner) = (first.stencil(dimensions), second.stencil(dimensions))
   shape = shape_for(inner, shape_for(outer, [2, 1, 2, 1]))
@@ -191,7 +195,7 @@ test "with edges, each point gets the version for its own room" (
   expect_own_versions(drawn.stencil(2), grid, each(1, order))
 }
 
-test "so does each point in any number of dimensions" (
+test "with edges in any number of dimensions, each point gets the version for its own room" (
   piece: Piece,
   off_center: Axis,
   start: Point,

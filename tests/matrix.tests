@@ -111,7 +111,7 @@ test "the matrix and its list give what applying gives, and only the list change
   expect_same_as_applying(entries, prepared, grid)
 }
 
-test "so they do in any number of dimensions" (
+test "in many dimensions, the matrix and its list give what applying gives" (
   piece: Piece,
   off_center: Axis,
   conditions: [DrawnCondition; most_dimensions],
@@ -144,7 +144,7 @@ fn expect_same_as_applying(
   expect exact_sums(entries, grid.values, prepared.constants()) == prepared.apply(grid).values
 }
 
-test "on floats, they're the exact ones rounded once, and give what applying gives" (
+test "on floats, the matrix and its list are rounded once, and give what applying gives" (
   drawn: Drawn,
   conditions: [DrawnCondition; 2],
   sizes: [Points; 2],

@@ -91,7 +91,7 @@ test "finite samples give the exact answer to rounding, or an infinity if it's t
   }
 }
 
-test "so they do with edges, beside samples that spread as they do in floats" (
+test "with edges, finite samples give the answer to rounding, and others spread as in floats" (
   drawn: Drawn,
   conditions: [DrawnCondition; 2],
   sizes: [Points; 2],

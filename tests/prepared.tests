@@ -16,7 +16,7 @@ fn bowl(depth: Int) -> Grid<Fraction> {
   Grid.sampled([3, 3], at => Fraction(at[0].pow(2) + at[1].pow(2) + depth))
 }
 
-test "the README's loop moves a profile by half a cell at each step" {
+test "a prepared Lax-Wendroff step moves a ramp by half a cell each time" {
   var profile = Grid<F64>.new([5], [0.0, 1.0, 2.0, 3.0, 4.0])
   step = lax_wendroff().prepare(profile.shape(), spacing: 1.0, edge_order: 2)
   for _ in 0..4 { profile = step.apply(profile) }
@@ -40,7 +40,7 @@ test "a grid of another shape is refused, with both shapes" {
   }
 }
 
-test "everything else is refused when it's prepared" {
+test "preparing refuses a bad shape or spacing, too few points and a weight that's too large" {
   expect curvature().prepare([3], 1.0) fails :too_few_points(Shortfall { wanted: 2, best: some(1) })
   expect curvature().prepare([5], 1.0, edge_order: 4) fails :too_few_points(Shortfall {
     wanted: 4,
@@ -77,7 +77,7 @@ test "a grid keeps its coordinates, however far it is from the origin" {
   expect rise.first() == [start] and "{rise.values}" == "[0, 2, 4, 6, 8]"
 }
 
-test "each use gives what applying with edges gives, to the last bit" (
+test "each use of a prepared stencil gives what applying with edges gives, to the last bit" (
   drawn: Drawn,
   order: EdgeOrder,
   sizes: [PointsOrNone; 2],

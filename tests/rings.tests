@@ -42,7 +42,7 @@ test "a wide stencil is prepared at once, however many long axes wrap" (
 // Any axis may be the mirrored one, and a mirror needs two points.
 type MirrorSize = Int where 2 <= it <= 6
 
-test "it gives what wrapping the grid by hand gives" (
+test "a wide stencil on rings gives what wrapping the grid by hand gives" (
   mirrored: Axis?,
   sizes: [MirrorSize; most_dimensions],
   seed: u64,
@@ -78,7 +78,7 @@ test "it gives what wrapping the grid by hand gives" (
   expect subject.apply_with_edges(grid, 1.0, 1, conditions) == by_hand
 }
 
-test "it rounds just as its matrix does" (
+test "a wide stencil on rings rounds just as its matrix does" (
   mirrored: Axis?,
   sizes: [MirrorSize; most_dimensions],
   seed: u64,

@@ -129,7 +129,7 @@ test "a wave's strength and phase don't depend on the unit of length" {
   expect is_close(effect.phase_error(), 0.5)
 }
 
-test "they're right on the longest waves" {
+test "the amplitude ratio and phase error are right on the longest waves" {
   k = each(1e-100, 1e-161, 1e-300)
   effect = forward().compose(forward()).effect_on_wave([k], 1.0)
   expect is_close(effect.amplitude_ratio(), 1.0) and is_close(effect.phase_error(), k)
@@ -204,14 +204,14 @@ fn series_on_wave(subject: Stencil, h_power: Int, k: [Fraction]) -> (Fraction, F
   (real, imaginary)
 }
 
-test "they're right on the largest factors" {
+test "the amplitude ratio is right on the largest factors" {
   // Both parts of the factor fit in a float, but its size doesn't.
   huge = Fraction.from_float(1.5e308) else panic("it's finite")
   effect = Stencil.identity(1).add(slope()).scale(huge).effect_on_wave([1.0], 1e-20)
   expect is_close(effect.amplitude_ratio(), 1.0)
 }
 
-test "they compare the factor with the ideal, however the stencil is scaled" (
+test "the amplitude ratio and phase error compare the factor with the ideal, at any scale" (
   drawn: Drawn,
   eighths: [i8; most_dimensions],
 ) {
@@ -298,7 +298,7 @@ test "on a fine grid, the factor nears the ideal" (drawn: Drawn) {
   if not subject.is_zero() { expect_near_ideal(subject) }
 }
 
-test "so it does where the ideal's terms cancel" {
+test "on a fine grid, the factor nears an ideal whose terms cancel" {
   expect_near_ideal(Stencil.identity(2).add(curvature().along(0, 2)))
 }
 

@@ -39,7 +39,7 @@ test "without conditions, every side is free, even on an empty grid" {
     and "{problem}" == "axis 1 was prepared with another kind of condition"
 }
 
-test "after any changes, it gives what preparing afresh gives, to the last bit" (
+test "changing the walls gives what preparing afresh gives, to the last bit" (
   drawn: Drawn,
   conditions: [DrawnCondition; 2],
   changes: [Near; 3],
