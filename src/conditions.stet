@@ -18,8 +18,18 @@ pub type Side<T: Scalar> =
   // slope. On both sides, it's the slope toward higher coordinates.
   | slope(T)
 
-// A side's kind of condition, without its number. The versions depend only on this.
+// A condition and a side, without their numbers. The passes depend only on these.
+type ConditionKind = wrap | sides(Border, Border)
 type Border = free | value | slope
+
+fn kinds_of<T: Scalar>(shape: [Int], conditions: [Condition<T>]) -> List<ConditionKind>
+    fails Problem {
+  check_dimensions(shape.size, conditions.size)
+  conditions.map(condition => match condition {
+    :wrap => ConditionKind.wrap
+    :sides(low, high) => :sides(low.border(), high.border())
+  })
+}
 
 fn Side.border(self) -> Border {
   match self {
@@ -61,23 +71,11 @@ type Axis = ring(Ring) | segment(Segment)
 // An axis that has two ends.
 data Segment { size: Int, low: Border, high: Border }
 
-fn Stencil.axes<T: Scalar>(self, whole: Region, conditions: [Condition<T>]) -> List<Axis>
-    fails Problem {
-  check_dimensions(whole.spans.size, conditions.size)
-  List.filled_by(conditions.size, axis => match conditions[axis] {
+fn Stencil.axes(self, whole: Region, kinds: [ConditionKind]) -> List<Axis> {
+  List.filled_by(kinds.size, axis => match kinds[axis] {
     :wrap => Axis.ring(@ring(whole, axis))
-    :sides(low, high) =>
-      :segment(Segment { size: whole.spans[axis].size(), low: low.border(), high: high.border() })
+    :sides(low, high) => :segment(Segment { size: whole.spans[axis].size(), low, high })
   })
-}
-
-// Whether the axis was made for this kind of condition, whatever its numbers.
-fn Axis.suits<T: Scalar>(self, condition: Condition<T>) -> Bool {
-  match condition {
-    :wrap => self is :ring(_)
-    :sides(low, high) =>
-      self is :segment(segment) and segment.low == low.border() and segment.high == high.border()
-  }
 }
 
 fn Axis.size(self) -> Int {
@@ -119,9 +117,9 @@ fn Axis.source(self, point: Int, step: Int) -> Source {
   require 0 <= point < @size()
   claim if self is :ring(_) { result is :point(at) and at == i.floor_mod(n) }
   claim if self is :segment(_) and 0 <= i < n { result is :point(at) and at == i }
-  claim if self is :segment(Segment { low, .. }) and i < 0 {
-    (if low is :value { result is :value(:low) })
-      and if low is :slope { result is :mirror(at, :low) and at == -i }
+  claim if self is :segment(Segment { low: :value, .. }) and i < 0 { result is :value(:low) }
+  claim if self is :segment(Segment { low: :slope, .. }) and i < 0 {
+    result is :mirror(at, :low) and at == -i
   }
 
   claim if self is :segment(Segment { high, .. }) and i >= n {

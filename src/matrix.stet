@@ -11,7 +11,7 @@ pub data Entry<T: Scalar> { row: Int, column: Int, weight: T }
 pub fn Prepared.matrix(self) -> List<Entry<T>> fails Problem {
   claim if succeeds { are_in_order(result) }
 
-  sweeps = @plan.straight_sweeps()
+  sweeps = @straight_sweeps()
   var sweep_of_row = List.filled(@plan.whole.count(), 0)
   for at, sweep in sweeps { sweep.part.fill(edit sweep_of_row, @plan.whole, at) }
 
@@ -38,13 +38,11 @@ pub fn Prepared.matrix(self) -> List<Entry<T>> fails Problem {
 }
 
 // Cuts the passes along every ring, so that each tap stays at one distance from its point.
-fn Plan.straight_sweeps(self) -> List<Sweep<T>> {
-  claim if every pass in @passes { pass.sweep.is_in_order() } {
-    every sweep in result { sweep.is_in_order() }
-  }
+fn Prepared.straight_sweeps(self) -> List<Sweep<T>> {
+  claim every sweep in result { sweep.is_in_order() }
 
-  var sweeps = @passes.map(pass => pass.sweep)
-  for ring in @rings {
+  var sweeps = @plan.passes.map(pass => pass.sweep)
+  for ring in @plan.rings {
     sweeps = sweeps.flat_map(sweep => ring.stretches.map(stretch => sweep.turned_to(stretch, ring)))
   }
 

@@ -3,8 +3,12 @@
 part of stencil
 
 // A stencil and its one-sided versions, ready for any grid of one shape.
-pub type Prepared<T: Scalar> { pub readonly shape: List<Int>, axes: List<Axis>, plan: Plan<T> }
-  claim @axes.size == @shape.size
+pub type Prepared<T: Scalar> {
+  pub readonly shape: List<Int>,
+  kinds: List<ConditionKind>,
+  plan: Plan<T>,
+}
+  claim @kinds.size == @shape.size
   claim every pass in @plan.passes { pass.sweep.is_in_order() }
 
 // Does all the work of `apply_with_edges` that doesn't depend on the samples, and refuses whatever
@@ -26,11 +30,12 @@ pub fn Stencil.prepare<T: Scalar>(
   h = exact_spacing(spacing)
   all_free = List<Condition<T>>.filled(shape.size, :sides(:free, :free))
   given = conditions else all_free
-  axes = @axes(whole, given)
+  kinds = kinds_of(shape, given)
   numbers = wall_numbers(given)
+  axes = @axes(whole, kinds)
   passes = @passes<T>(whole, axes, h, edge_order)
   plan = Plan { whole, rings: rings_of(axes), from_walls: from_walls(passes, numbers), passes }
-  Prepared { shape, axes, plan }
+  Prepared { shape, kinds, plan }
 }
 
 // Makes a pass for each part of the grid, from the version that suits its room.
@@ -90,10 +95,11 @@ pub fn Prepared.set_conditions(edit self, conditions: [Condition<T>]) fails Prob
     plan: Plan { ..old @plan, from_walls: @plan.from_walls },
   })
 
-  check_dimensions(@shape.size, conditions.size)
-  for axis, along in @axes {
-    if not along.suits(conditions[axis]) { fail :condition_differs(axis) }
+  kinds = kinds_of(@shape, conditions)
+  for axis, kind in kinds {
+    if kind != @kinds[axis] { fail :condition_differs(axis) }
   }
 
+  prove kinds == @kinds
   @plan.from_walls = from_walls(@plan.passes, wall_numbers(conditions))
 }

@@ -8,7 +8,8 @@ part of stencil
 
 // A step along the axis adds `stride` to an index. The stretches are the spans between the seams,
 // so within one, no tap comes round. A ring that no tap can move along uses neither.
-data Ring { axis: Int, size: Int, stride: Int, stretches: List<Span> } where stride >= 1
+data Ring { axis: Int, size: Int, stride: Int, stretches: List<Span> }
+  where stride >= 1 and (size >= 2 or stretches.is_empty())
 
 // A run of indexes that goes round a ring once, from `start` up to but not including `end`.
 data Lap { start: Int, end: Int }
